@@ -1,0 +1,166 @@
+// Two chemicals that spread and react in a dish, by the Gray-Scott model. Food is fed in
+// everywhere, and coral eats it to make more coral. Ridges form where the coral is thick.
+import random
+import ./grid { Grid }
+
+// The settings of one zone.
+pub data Chemistry {
+  feed: F64,  // How fast food is topped up.
+  kill: F64,  // How fast coral dies.
+  // How fast the food spreads. Coral spreads half as fast. A ridge's width goes by its square root.
+  spread: F64,
+  // The food that a wall offers. A well-fed wall grows a ridge along itself, like a frame.
+  wall_food: F64,
+}
+
+// The widest ridges take this many times as many steps to grow as the narrowest.
+pub const max_spread = 12.0
+
+// Roughly how many cells wide a ridge is when the spread is 1. Trials find the true figure.
+const nominal_width = 6.0
+
+// By this time the seeds have met, and the pattern has nearly stopped moving.
+const growing_time = 4000.0
+
+// Coral below this is gone. Left to fade, it would reach subnormal floats, which are very slow.
+const trace_of_coral: F32 = 1e-9
+
+// How many cells one core takes at a time.
+const cells_per_band = 16_384
+
+pub fn Chemistry.nominal_width(self) -> F64 { nominal_width * @spread.sqrt() }
+
+pub fn spread_for_width(cells: F64) -> F64 { (cells / nominal_width).powi(2) }
+
+// Says which of the chemistries each cell has. A cell with none is a wall.
+pub type Plan = Grid<u32?>
+
+// Each cell's rates for one step. A wall's are all 0, so it never changes.
+data Rates { feed: List<F32>, loss: List<F32>, spread: List<F32> }
+
+// Returns the amount of coral in each cell, once it has grown. The outermost cells must be walls.
+pub fn grow(plan: Plan, chemistries: [Chemistry], seed: Int) -> Grid<F32> {
+  require has_outer_wall(plan)
+
+  // A longer step than this would overshoot, and the amounts would blow up.
+  step_time = 1.0 / max(chemistries.max_by(each => each.spread)?.spread else 1.0, 1.0)
+  steps = (growing_time / step_time).to_int() else panic("a spread is a finite number")
+  rates = Rates {
+    feed: rate_per_cell(plan, chemistries, each => each.feed * step_time),
+    loss: rate_per_cell(plan, chemistries, each => (each.feed + each.kill) * step_time),
+    spread: rate_per_cell(plan, chemistries, each => each.spread * step_time),
+  }
+
+  var amounts = sow(plan, chemistries, seed)
+  var next = copy amounts
+  for _ in 0..steps {
+    step(amounts, rates, plan.width, F32(step_time), edit next)
+    swap(edit amounts, edit next)
+  }
+
+  Grid.filled_by(plan.width, plan.height, (x, y) => amounts[(2 * y + 1) * plan.width + x])
+}
+
+fn has_outer_wall(plan: Plan) -> Bool {
+  for y in 0..plan.height {
+    for x in 0..plan.width {
+      is_outermost = x == 0 or y == 0 or x == plan.width - 1 or y == plan.height - 1
+      if is_outermost and plan.at(x, y) is not none { return false }
+    }
+  }
+
+  true
+}
+
+fn rate_per_cell(plan: Plan, chemistries: [Chemistry], rate: fn(Chemistry) -> F64) -> List<F32> {
+  plan.cells.map(cell => if cell is some(zone) { F32(rate(chemistries[zone])) } else { F32(0) })
+}
+
+// Returns the amounts to start from. Each row of food is followed by the same row of coral, so that
+// a band of rows is one slice.
+fn sow(plan: Plan, chemistries: [Chemistry], seed: Int) -> List<F32> {
+  var food = List.filled(plan.cells.size, F32(1)), coral = List.filled(plan.cells.size, F32(0))
+  var is_near_a_seed = List.filled(plan.cells.size, false)
+  var rng = random.new(seed), order = List.filled_by(plan.cells.size, i => u32(i))
+  rng.shuffle(edit order)
+
+  // Seeds fall at random wherever there's room, so they're even but not in rows.
+  for center in order {
+    zone = plan.cells[center] else continue
+    chemistry = chemistries[zone]
+    plan.each_near(center, 1.5, i => {
+      if plan.cells[i] is none { food[i] = F32(chemistry.wall_food) }
+    })
+
+    if is_near_a_seed[center] { continue }
+
+    width = chemistry.nominal_width()
+    plan.each_near(center, 3.0 * width, i => {
+      if plan.cells[i] == zone { is_near_a_seed[i] = true }
+    })
+
+    plan.each_near(center, 0.7 * width, i => {
+      if plan.cells[i] is not none { (food[i], coral[i]) = (0.5, F32(0.25 + 0.1 * rng.float())) }
+    })
+  }
+
+  var amounts = List<F32>()
+  for y in 0..plan.height {
+    amounts.extend(food[y * plan.width..(y + 1) * plan.width])
+    amounts.extend(coral[y * plan.width..(y + 1) * plan.width])
+  }
+
+  amounts
+}
+
+fn step(amounts: [F32], rates: Rates, width: Size, step_time: F32, edit next: [F32]) {
+  stride = 2 * width
+  height = amounts.size / stride
+  next.parallel_chunks(cells_per_band.ceil_div(width) * stride, (start, edit band) => {
+    for at in 0..band.size by stride {
+      y = (start + at) / stride
+      if y == 0 or y == height - 1 { continue }
+
+      (from, to) = (y * width, (y + 1) * width)
+      step_row(
+        amounts[(y - 1) * stride..(y + 2) * stride],
+        rates.feed[from..to],
+        rates.loss[from..to],
+        rates.spread[from..to],
+        step_time,
+        edit band[at..at + stride],
+      )
+    }
+  })
+}
+
+// `rows` has the food and the coral of the row above, of this row and of the row below.
+simd fn step_row(
+  rows: [F32],
+  feed: [F32],
+  loss: [F32],
+  spread: [F32],
+  step_time: F32,
+  edit next: [F32],
+) {
+  require loss.size == feed.size, spread.size == feed.size
+  require rows.size == 6 * feed.size, next.size == 2 * feed.size
+
+  width = feed.size
+  for x in 1..width - 1 {
+    (food, coral) = (rows[2 * width + x], rows[3 * width + x])
+    food_in = spread[x] * (mean_around(rows, 2 * width + x, 2 * width) - food)
+    coral_in = 0.5 * spread[x] * (mean_around(rows, 3 * width + x, 2 * width) - coral)
+    eaten = step_time * food * coral * coral
+    grown = coral + coral_in + eaten - loss[x] * coral
+    next[x] = food + food_in - eaten + feed[x] * (1.0 - food)
+    next[width + x] = if grown < trace_of_coral { 0.0 } else { grown }
+  }
+}
+
+// With these weights for the sides and the corners, ridges don't favor the grid's directions.
+inline fn mean_around(rows: [F32], at: Int, stride: Int) -> F32 {
+  (above, below) = (at - stride, at + stride)
+  0.2 * (rows[above] + rows[below] + rows[at - 1] + rows[at + 1])
+    + 0.05 * (rows[above - 1] + rows[above + 1] + rows[below - 1] + rows[below + 1])
+}

@@ -1,0 +1,70 @@
+const maze = Chemistry { feed: 0.037, kill: 0.06, spread: 0.7, wall_food: 1.0 }
+
+// A square with a wall around it, and another down its middle.
+fn two_rooms(size: Size) -> Plan {
+  Grid.filled_by(size, size, (x, y) => {
+    if x == 0 or y == 0 or x == size - 1 or y == size - 1 or x == size / 2 { return none }
+    u32(Int(x > size / 2))
+  })
+}
+
+test "coral fills the rooms, and never enters a wall" {
+  plan = two_rooms(41)
+  coral = grow(plan, [maze, maze], 1)
+  for i, amount in coral.cells { expect plan.cells[i] is not none or amount == 0.0 }
+  for room in 0..2 {
+    amounts =
+      List.filled_by(41 * 41, i => if plan.cells[i] == u32(room) { coral.cells[i] } else { 0.0 })
+    expect amounts.count(amount => amount > 0.2) > 200
+  }
+}
+
+test "each room follows its own chemistry" {
+  coral = grow(two_rooms(41), [maze, Chemistry { ..maze, kill: 0.2 }], 1)
+  for i, amount in coral.cells { expect i % 41 < 20 or amount == 0.0 }
+  expect coral.cells.any(amount => amount > 0.2)
+}
+
+test "the amounts stay between 0 and 1 at the greatest spread" {
+  coral = grow(two_rooms(25), [maze, Chemistry { ..maze, spread: max_spread }], 1)
+  expect coral.cells.all(amount => 0.0 <= amount <= 1.0)
+}
+
+test "a seed always grows the same coral, and another seed doesn't" {
+  first = grow(two_rooms(41), [maze, maze], 1)
+  expect grow(two_rooms(41), [maze, maze], 1) == first
+  expect grow(two_rooms(41), [maze, maze], 2) != first
+}
+
+test "a step over several bands matches the model's equations" {
+  size = 150
+  var rng = random.new(5)
+  amounts = List.filled_by(2 * size * size, _ => F32(rng.float()))
+  rates = Rates {
+    feed: List.filled(size * size, F32(0.02)),
+    loss: List.filled(size * size, F32(0.05)),
+    spread: List.filled(size * size, F32(0.9)),
+  }
+
+  var next = copy amounts
+  step(amounts, rates, size, 0.5, edit next)
+  for y in 1..size - 1 {
+    for x in 1..size - 1 {
+      var flow = [0.0, 0.0]
+      for dy in -1..=1 {
+        for dx in -1..=1 {
+          weight = [-1.0, 0.2, 0.05][dx.abs() + dy.abs()]
+          for k in 0..2 {
+            flow[k] += weight * amounts[(2 * (y + dy) + k) * size + x + dx]
+          }
+        }
+      }
+
+      (food_at, coral_at) = (2 * y * size + x, (2 * y + 1) * size + x)
+      (food, coral) = (F64(amounts[food_at]), F64(amounts[coral_at]))
+      eaten = 0.5 * food * coral * coral
+      expect (food + 0.9 * flow[0] - eaten + 0.02 * (1.0 - food) - next[food_at]).abs() < 1e-5
+      expect (coral + 0.45 * flow[1] + eaten - 0.05 * coral - next[coral_at]).abs() < 1e-5
+    }
+  }
+}
