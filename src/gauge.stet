@@ -1,0 +1,112 @@
+// Measures the ridges in a picture, in which true is a ridge. Trials and the finished stencil are
+// measured in the same way.
+import math { pi }
+import ./grid { Grid }
+import ./patches
+
+pub type Pattern = maze | spots
+
+// How far around a pixel to look, to tell which way its edge faces.
+const facing_radius = 4
+
+// The calipers close by this many pixels at a time.
+const caliper_step = 0.5
+
+// A spot that's about to divide is up to this many times the area of a round one.
+const largest_spot = 2.5
+
+// Returns the typical ridge width of each group, in pixels, or none if a group has no ridges.
+// `group_of` gives a pixel's group, or none to leave it out.
+//
+// It works like calipers, which are laid straight across the ridge from each pixel on its edge. So
+// a spot's width is its diameter.
+pub fn widths(ridges: Grid<Bool>, groups: Size, group_of: fn(Int, Int) -> Size?) -> List<F64?> {
+  var readings = List.filled(groups, List<F64>())
+  for y in 0..ridges.height {
+    for x in 0..ridges.width {
+      if is_on_edge(ridges, x, y) and group_of(x, y) is some(group) {
+        if distance_across(ridges, x, y) is some(distance) { readings[group].push(distance) }
+      }
+    }
+  }
+
+  readings.map(each => mean_of_middle_half(each))
+}
+
+// Says whether most of the ridges' area is in spots, given how many pixels wide the ridges are.
+pub fn pattern(ridges: Grid<Bool>, width: F64) -> Pattern {
+  var in_spots = 0, in_mazes = 0
+  patches.each_patch(ridges, patch => {
+    if not ridges.cells[patch[0]] { return }
+
+    is_spot = F64(patch.size) <= largest_spot * pi / 4.0 * width * width
+    if is_spot { in_spots += patch.size } else { in_mazes += patch.size }
+  })
+
+  if in_spots > in_mazes { :spots } else { :maze }
+}
+
+fn is_on_edge(ridges: Grid<Bool>, x: Int, y: Int) -> Bool {
+  ridges.at(x, y)
+    and [(-1, 0), (1, 0), (0, -1), (0, 1)].any(((dx, dy)) => ridges.get(x + dx, y + dy) == false)
+}
+
+// Returns none if the ridge runs off the picture, or is so thin that it has no inward direction.
+fn distance_across(ridges: Grid<Bool>, x: Int, y: Int) -> F64? {
+  var pull_x = 0, pull_y = 0
+  for dy in -facing_radius..=facing_radius {
+    for dx in -facing_radius..=facing_radius {
+      weight = facing_radius * facing_radius + 1 - dx * dx - dy * dy
+      if weight > 0 and try ridges.get(x + dx, y + dy) {
+        pull_x += weight * dx
+        pull_y += weight * dy
+      }
+    }
+  }
+
+  if pull_x == 0 and pull_y == 0 { return none }
+
+  pull = F64(pull_x * pull_x + pull_y * pull_y).sqrt()
+  (inward_x, inward_y) = (F64(pull_x) / pull, F64(pull_y) / pull)
+  inward = try distance_out(ridges, x, y, inward_x, inward_y)
+  outward = try distance_out(ridges, x, y, -inward_x, -inward_y)
+  inward + outward
+}
+
+// How far it is from a pixel's center to the end of the ridge, in the direction (dx, dy).
+fn distance_out(ridges: Grid<Bool>, x: Int, y: Int, dx: F64, dy: F64) -> F64? {
+  var distance = 0.0, cover = 1.0
+  loop {
+    ahead = distance + caliper_step
+    cover_ahead = try cover_at(ridges, F64(x) + dx * ahead, F64(y) + dy * ahead)
+    if cover_ahead < 0.5 {
+      return distance + caliper_step * (cover - 0.5) / (cover - cover_ahead)
+    }
+
+    (distance, cover) = (ahead, cover_ahead)
+  }
+}
+
+// Blends the four pixels around a point, so that a slanted edge reads as a line and not as stairs.
+fn cover_at(ridges: Grid<Bool>, x: F64, y: F64) -> F64? {
+  (left, top) = (try x.floor().to_int(), try y.floor().to_int())
+  var cover = 0.0
+  for row in top..=top + 1 {
+    for column in left..=left + 1 {
+      if try ridges.get(column, row) {
+        cover += (1.0 - (x - F64(column)).abs()) * (1.0 - (y - F64(row)).abs())
+      }
+    }
+  }
+
+  cover
+}
+
+// Readings at a tip run along the ridge, and those at a fork run up a branch. This ignores both.
+fn mean_of_middle_half(readings: [F64]) -> F64? {
+  if readings.is_empty() { return none }
+
+  quarter = readings.size / 4
+  middle = readings.sorted_by(reading => reading)[quarter..readings.size - quarter]
+  math.sum(middle) / F64(middle.size)
+}

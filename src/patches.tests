@@ -1,0 +1,15 @@
+import ./drawing { picture }
+
+fn patch_sizes(rows: Str) -> List<Size> {
+  var sizes = List<Size>()
+  each_patch(picture(rows), patch => sizes.push(patch.size))
+  sizes
+}
+
+expect patch_sizes("### #.# ###") == [8, 1]
+
+test "corners don't join" { expect patch_sizes("#. .#") == [1, 1, 1, 1] }
+
+test "the end of a row doesn't join the start of the next" {
+  expect patch_sizes("..# #..") == [4, 1, 1]
+}
