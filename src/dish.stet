@@ -17,7 +17,7 @@ pub data Chemistry {
 pub const max_spread = 12.0
 
 // Roughly how many cells wide a ridge is when the spread is 1. Trials find the true figure.
-const nominal_width = 6.0
+const nominal_width = 7.5
 
 // By this time the seeds have met, and the pattern has nearly stopped moving.
 const growing_time = 4000.0
@@ -95,11 +95,11 @@ fn sow(plan: Plan, chemistries: [Chemistry], seed: Int) -> List<F32> {
     if is_near_a_seed[center] { continue }
 
     width = chemistry.nominal_width()
-    plan.each_near(center, 3.0 * width, i => {
+    plan.each_near(center, 2.5 * width, i => {
       if plan.cells[i] == zone { is_near_a_seed[i] = true }
     })
 
-    plan.each_near(center, 0.7 * width, i => {
+    plan.each_near(center, 0.57 * width, i => {
       if plan.cells[i] is not none { (food[i], coral[i]) = (0.5, F32(0.25 + 0.1 * rng.float())) }
     })
   }
