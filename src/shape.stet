@@ -1,0 +1,119 @@
+// The shapes that outlines and zones are made of, in millimeters, with y running down.
+import vectors { vec2 }
+import ./grid { Grid }
+
+pub type Point = vectors.Vec2<F64>
+
+// Closed loops of straight edges. A point is inside if an odd number of loops surround it.
+pub type Shape { loops: List<List<Point>> }
+
+// A grid laid over the page: its top left corner, and the side of one of its squares.
+pub data Frame { origin: Point, pitch: F64 }
+
+// An arc with this many edges is within a twentieth of a pixel of the true one, on any sheet.
+const edges_per_arc = 720
+const edges_per_curve_span = 48
+
+pub fn polygon(corners: [Point]) -> Shape { Shape { loops: [copy corners] } }
+
+pub fn rectangle(a: Point, b: Point) -> Shape { polygon([a, vec2(b.x, a.y), b, vec2(a.x, b.y)]) }
+
+pub fn circle(center: Point, radius: F64) -> Shape { polygon(arc(center, radius, 0.0, 360.0)) }
+
+pub fn ring(center: Point, inner: F64, outer: F64) -> Shape {
+  Shape { loops: [arc(center, inner, 0.0, 360.0), arc(center, outer, 0.0, 360.0)] }
+}
+
+// Part of a ring, such as the wall of a bowl laid flat.
+pub fn fan(center: Point, inner: F64, outer: F64, from: F64, to: F64) -> Shape {
+  polygon(arc(center, outer, from, to) + arc(center, inner, to, from))
+}
+
+// A smooth loop that passes through each point (a Catmull-Rom spline).
+pub fn curve(points: [Point]) -> Shape {
+  var corners = List<Point>()
+  for i in 0..points.size {
+    [before, from, to, after] =
+      [-1, 0, 1, 2].map(k => points[(i + k).floor_mod(points.size)]) else panic("there are four")
+    (leaving, arriving) = ((to - before).scale(0.5), (after - from).scale(0.5))
+    for step in 0..edges_per_curve_span {
+      t = F64(step) / F64(edges_per_curve_span)
+      bend = leaving.scale(1.0 - t) - arriving.scale(t)
+      corners.push(from.mix(to, t * t * (3.0 - 2.0 * t)) + bend.scale(t * (1.0 - t)))
+    }
+  }
+
+  polygon(corners)
+}
+
+// Angles are in degrees, clockwise from straight up.
+fn arc(center: Point, radius: F64, from: F64, to: F64) -> List<Point> {
+  List.filled_by(edges_per_arc + 1, i => {
+    angle = (from + (to - from) * F64(i) / F64(edges_per_arc)).to_radians()
+    center + vec2(angle.sin(), -angle.cos()).scale(radius)
+  })
+}
+
+// Returns the top left and bottom right corners of the box around the shape.
+pub fn Shape.bounds(self) -> (Point, Point) {
+  var low = @loops[0][0], high = @loops[0][0]
+  @each_edge((corner, _) => { (low, high) = (low.min(corner), high.max(corner)) })
+  (low, high)
+}
+
+fn Shape.each_edge(self, visit: fn(Point, Point)) {
+  for corners in @loops {
+    for i, corner in corners { visit(corner, corners[(i + 1) % corners.size]) }
+  }
+}
+
+// Converts to the grid's own units, in which the center of square (x, y) is at (x, y).
+fn Frame.locate(self, point: Point) -> Point {
+  (point - @origin).scale(1.0 / @pitch) - vec2(0.5, 0.5)
+}
+
+// The first of `count` squares whose center is at `position` or beyond, or else `count`.
+fn first_from(position: F64, count: Size) -> Int { position.ceil().to_int_clamped(0, count) }
+
+// Changes each square whose center is inside the shape.
+pub fn Shape.paint<T>(self, frame: Frame, edit grid: Grid<T>, change: fn(edit T)) {
+  var crossings = List.filled(grid.height, List<F64>())
+  @each_edge((from, to) => {
+    (a, b) = (frame.locate(from), frame.locate(to))
+    for y in first_from(min(a.y, b.y), grid.height)..first_from(max(a.y, b.y), grid.height) {
+      crossings[y].push(x_at(a, b, F64(y)))
+    }
+  })
+
+  for y, row in crossings {
+    for span in row.sorted_by(x => x).chunks(2) {
+      for x in first_from(span[0], grid.width)..first_from(span[1], grid.width) {
+        change(edit grid.cells[y * grid.width + x])
+      }
+    }
+  }
+}
+
+// Changes each square whose center is less than `reach` squares from the shape's edge, both across
+// and down. It may change a square more than once.
+pub fn Shape.paint_edge<T>(self, frame: Frame, reach: F64, edit grid: Grid<T>, change: fn(edit T)) {
+  @each_edge((from, to) => {
+    (a, b) = (frame.locate(from), frame.locate(to))
+    (top, bottom) = (min(a.y, b.y), max(a.y, b.y))
+    for y in first_from(top - reach, grid.height)..first_from(bottom + reach, grid.height) {
+      // These are the ends of the part of the edge that's within reach of this row.
+      (x1, x2) = if top == bottom {
+        (a.x, b.x)
+      } else {
+        (x_at(a, b, max(F64(y) - reach, top)), x_at(a, b, min(F64(y) + reach, bottom)))
+      }
+
+      left = first_from(min(x1, x2) - reach, grid.width)
+      for x in left..first_from(max(x1, x2) + reach, grid.width) {
+        change(edit grid.cells[y * grid.width + x])
+      }
+    }
+  })
+}
+
+fn x_at(a: Point, b: Point, y: F64) -> F64 { a.x + (b.x - a.x) * (y - a.y) / (b.y - a.y) }
