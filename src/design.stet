@@ -1,0 +1,153 @@
+// Reads a design file. README.md describes the format.
+import vectors { vec2 }
+import ./gauge { Pattern }
+import ./shape { Point, Shape }
+import ./trials { Look, Microns }
+
+// Later zones lie on top of earlier ones. `speck` is the diameter of the smallest allowed dot.
+pub data Design { outline: Shape, zones: List<Zone>, narrowest_ridge: Microns, speck: Microns }
+
+// `wish` is none for bare surface, and `area` is none for the whole outline.
+pub data Zone { line: Int, wish: Look?, area: Shape? }
+
+// `line` is none if the mistake is in the design as a whole.
+pub data Mistake { line: Int?, message: Text }
+
+// A mistake whose line isn't known yet.
+data BadLine { message: Text }
+
+// No length or coordinate is beyond a hundred meters, and no ridge is finer than a hair.
+const max_millimeters = 100_000.0
+const min_ridge_millimeters = 0.1
+
+// What the lines have said so far. A zone's width waits for the `ridge` line, which may come later.
+data Draft {
+  outline: Shape? = none,
+  ridge: Microns? = none,
+  speck: Microns? = none,
+  marks: List<Mark> = [],
+}
+
+data Mark { line: Int, pattern: Pattern?, ridge: Microns?, area: Shape? }
+
+pub fn parse(text: Str) -> Design {
+  var draft = Draft {}
+  for index, line in text.trim_prefix("\u{feff}").lines() {
+    (statement, _) = line.cut('#')
+    draft.read(statement.words().list(), index + 1) catch e {
+      fail Mistake { line: index + 1, message: e.message }
+    }
+  }
+
+  outline = draft.outline else fail Mistake { line: none, message: "there's no outline" }
+  zones = draft.marks.map(mark => finish_zone(mark, draft.ridge))
+  narrowest_ridge = zones.filter_map(zone => zone.wish?.width).min()
+    else fail Mistake { line: none, message: "nothing grows: add a line such as `maze everywhere`" }
+  Design { outline, zones, narrowest_ridge, speck: draft.speck else narrowest_ridge / 2 }
+}
+
+fn finish_zone(mark: Mark, usual_ridge: Microns?) -> Zone {
+  pattern = mark.pattern else return Zone { line: mark.line, wish: none, area: mark.area }
+  width = (mark.ridge else usual_ridge)
+    else fail Mistake { line: mark.line, message: "no ridge width: add a line such as `ridge 3`" }
+  Zone { line: mark.line, wish: Look { pattern, width }, area: mark.area }
+}
+
+fn Draft.read(edit self, words: [Str], line: Int) {
+  keyword = words.first() else return
+  rest = words[1..]
+  if keyword == "outline" {
+    set_once(edit @outline, read_shape(rest), keyword)
+  } else if keyword == "ridge" {
+    set_once(edit @ridge, read_ridge(rest), keyword)
+  } else if keyword == "speck" {
+    [size] = rest else fail BadLine { message: "expected `speck SIZE`" }
+    set_once(edit @speck, trials.microns(read_length(size, 0.0), 1000.0), keyword)
+  } else if keyword == "bare" {
+    if rest.has("ridge") { fail BadLine { message: "bare surface has no ridge width" } }
+    @marks.push(Mark { line, pattern: none, ridge: none, area: read_area(rest) })
+  } else if Pattern.from_name(keyword) is some(pattern) {
+    end = rest.find("ridge") else rest.size
+    ridge: Microns? = if end < rest.size { read_ridge(rest[end + 1..]) } else { none }
+    @marks.push(Mark { line, pattern, ridge, area: read_area(rest[..end]) })
+  } else {
+    fail BadLine { message: "expected outline, ridge, speck, maze, spots or bare, not `{keyword}`" }
+  }
+}
+
+fn set_once<T>(edit setting: T?, take value: T, keyword: Str) {
+  if setting is not none {
+    fail BadLine { message: "there's already a line for `{keyword}`" }
+  }
+
+  setting = value
+}
+
+fn read_ridge(words: [Str]) -> Microns {
+  [width] = words else fail BadLine { message: "expected `ridge WIDTH`" }
+  trials.microns(read_length(width, min_ridge_millimeters), 1000.0)
+}
+
+fn read_area(words: [Str]) -> Shape? {
+  if words is ["everywhere"] { none } else { read_shape(words) }
+}
+
+table ShapeKind | usage: Str {
+  rectangle     | "rectangle X,Y X,Y"
+  circle        | "circle X,Y RADIUS"
+  ring          | "ring X,Y INNER OUTER"
+  fan           | "fan X,Y INNER OUTER FROM TO"
+  polygon       | "polygon X,Y X,Y X,Y ..."
+  curve         | "curve X,Y X,Y X,Y ..."
+}
+
+fn read_shape(words: [Str]) -> Shape {
+  kind = ShapeKind.from_name(words.first() else "") else fail BadLine {
+    message: "expected a shape: {ShapeKind.all.map(each => each.name).join(", ")}",
+  }
+
+  match (kind, words[1..]) {
+    (:rectangle, [a, b]) => shape.rectangle(read_point(a), read_point(b))
+    (:circle, [center, radius]) => shape.circle(read_point(center), read_length(radius, 0.0))
+    (:ring, [center, inner, outer]) => {
+      radii = read_radii(inner, outer)
+      shape.ring(read_point(center), radii.0, radii.1)
+    }
+    (:fan, [center, inner, outer, from, to]) => {
+      (radii, angles) = (read_radii(inner, outer), read_angles(from, to))
+      shape.fan(read_point(center), radii.0, radii.1, angles.0, angles.1)
+    }
+    (:polygon, [_, _, _, ..]) => shape.polygon(words[1..].map(read_point))
+    (:curve, [_, _, _, ..]) => shape.curve(words[1..].map(read_point))
+    else => fail BadLine { message: "expected `{kind.usage}`" }
+  }
+}
+
+fn read_radii(inner: Str, outer: Str) -> (F64, F64) {
+  radii = (read_length(inner, 0.0), read_length(outer, 0.0))
+  if radii.0 >= radii.1 {
+    fail BadLine { message: "the inner radius has to be the smaller one" }
+  }
+
+  radii
+}
+
+fn read_angles(from: Str, to: Str) -> (F64, F64) {
+  start = read_number(from, -360.0, 360.0)
+  (start, read_number(to, start, start + 360.0))
+}
+
+fn read_point(word: Str) -> Point {
+  (x, some(y)) = word.cut(',')
+    else fail BadLine { message: "expected a point such as `10,20`, not `{word}`" }
+
+  vec2(read_length(x, -max_millimeters), read_length(y, -max_millimeters))
+}
+
+fn read_length(word: Str, least: F64) -> F64 { read_number(word, least, max_millimeters) }
+
+fn read_number(word: Str, least: F64, most: F64) -> F64 {
+  if word.to_float() is some(number) and least <= number <= most { return number }
+
+  fail BadLine { message: "expected a number from {least} to {most}, not `{word}`" }
+}

@@ -1,0 +1,59 @@
+fn mistake_in(text: Str) -> Text {
+  _ = parse(text) catch e { return "{e.line else 0}: {e.message}" }
+  "none"
+}
+
+test "zones keep their order, and take the usual ridge width unless they give their own" {
+  design = parse("""
+    outline rectangle 0,0 100,80  # a tile
+
+    maze everywhere
+    spots circle 50,40 20 ridge 2.5
+    bare polygon 0,0 10,0 0,-10.5
+    ridge 4
+    """)
+  corner = shape.polygon([vec2(0.0, 0.0), vec2(10.0, 0.0), vec2(0.0, -10.5)])
+  expect design.outline.bounds() == (vec2(0.0, 0.0), vec2(100.0, 80.0))
+  expect design.zones.map(zone => zone.line) == [3, 4, 5]
+  expect design.zones.map(zone => zone.wish)
+    == [Look { pattern: :maze, width: 4000 }, Look { pattern: :spots, width: 2500 }, none]
+  expect design.zones[0].area is none
+  expect design.zones[2].area?.bounds() == corner.bounds()
+  expect design.narrowest_ridge == 2500
+}
+
+test "the speck size is half the narrowest ridge, unless it's given" {
+  expect parse("outline circle 0,0 9\nmaze everywhere ridge 3").speck == 1500
+  expect parse("outline circle 0,0 9\nmaze everywhere ridge 3\nspeck 0.8").speck == 800
+}
+
+test "a file from Windows is read" {
+  expect mistake_in("\u{feff}outline ring 0,0 4 9\r\nspots fan 0,0 0 9 -30 30 ridge 3\r\n")
+    == "none"
+}
+
+test "each mistake is explained" {
+  expect mistake_in("") == "0: there's no outline"
+  expect mistake_in("outline circle 0,0 9\nbare everywhere").starts_with("0: nothing grows")
+  expect mistake_in("outline circle 0,0 9\nmaze everywhere").starts_with("2: no ridge width")
+  expect mistake_in("ridge 3\nridge 4") == "2: there's already a line for `ridge`"
+  expect mistake_in("ridge 3 mm") == "1: expected `ridge WIDTH`"
+  expect mistake_in("mazes everywhere").ends_with("not `mazes`")
+  expect mistake_in("maze").starts_with("1: expected a shape: rectangle, circle")
+  expect mistake_in("maze curve 0,0 1,1") == "1: expected `curve X,Y X,Y X,Y ...`"
+  expect mistake_in("maze circle 5 5") == "1: expected a point such as `10,20`, not `5`"
+  expect mistake_in("maze ring 0,0 9 4") == "1: the inner radius has to be the smaller one"
+  expect mistake_in("maze fan 0,0 4 9 90 30") == "1: expected a number from 90 to 450, not `30`"
+  expect mistake_in("bare everywhere ridge 2") == "1: bare surface has no ridge width"
+}
+
+test "a width that isn't a sensible number is refused" {
+  word = each("0", "-3", "nan", "inf", "1e300", "3mm", "2,5")
+  expect mistake_in("ridge {word}") == "1: expected a number from 0.1 to 100000, not `{word}`"
+}
+
+test "a damaged design is read or refused, and never panics" (position: u8, new_text: Text) {
+  text = "outline fan 0,0 4 90 -30 30\nridge 3\nspeck 1\nspots curve 0,0 9,0 5,5 ridge 2"
+  at = Int(position) % text.size
+  _ = mistake_in("{text[..at]}{new_text}{text[at + 1..]}")
+}
