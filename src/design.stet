@@ -10,6 +10,11 @@ pub data Design { outline: Shape, zones: List<Zone>, narrowest_ridge: Microns, s
 // `wish` is none for bare surface, and `area` is none for the whole outline.
 pub data Zone { line: Int, wish: Look?, area: Shape? }
 
+// The line and the wish of each zone that isn't bare. Other modules number zones in this order.
+pub fn Design.wishes(self) -> List<(Int, Look)> {
+  @zones.filter_map(zone => zone.wish.map(wish => (zone.line, wish)))
+}
+
 // `line` is none if the mistake is in the design as a whole.
 pub data Mistake { line: Int?, message: Text }
 

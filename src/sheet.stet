@@ -1,0 +1,95 @@
+// Lays a design out on two grids: coarse cells for the chemicals, and fine pixels for the pictures.
+import math { pi }
+import vectors { vec2 }
+import ./design { Design, Mistake }
+import ./dish
+import ./grid { Grid }
+import ./shape { Frame }
+import ./trials { Microns }
+
+// A zone's number is its position in the design's `wishes`.
+pub type Place = outside | bare | zone(u32)
+
+pub data Sheet {
+  cell: Microns,
+  plan: dish.Plan,
+  pixel: Microns,
+  places: Grid<Place>,
+  // The fewest pixels that a patch can have and not be a speck.
+  smallest_patch: Size,
+}
+
+// Both grids are sized by the narrowest ridge, but pixels are never coarse enough to see in print.
+const cells_per_ridge = 6
+const pixels_per_ridge = 20
+const coarsest_pixel = 200
+
+// A sheet of this size takes about 2 GB of memory.
+const max_pixels = 64_000_000
+
+// A pixel counts as inside only if its center is this many pixels from the outline. Half a pixel
+// would keep its own square inside, and the rest is room for the SVG to round off corners.
+const outline_clearance = 1.1
+
+pub fn Place.zone_number(self) -> u32? {
+  if self is :zone(number) { number } else { none }
+}
+
+pub fn lay_out(design: Design) -> Sheet {
+  cell = design.narrowest_ridge / cells_per_ridge
+  pixel = min(design.narrowest_ridge / pixels_per_ridge, coarsest_pixel)
+
+  // The margin gives the dish its outer wall, and the pictures a border.
+  margin = vec2(1.0, 1.0).scale(millimeters(design.narrowest_ridge))
+  (low, high) = design.outline.bounds()
+  (origin, size) = (low - margin, high - low + margin.scale(2.0))
+  (width, height) = (squares_across(size.x, pixel), squares_across(size.y, pixel))
+  if width * height > max_pixels {
+    refuse(
+      "the pictures would be {width} by {height} pixels, which is over {max_pixels.with_commas()} in all: use a smaller outline or wider ridges"
+    )
+  }
+
+  smallest_patch = smallest_patch(design.speck, pixel)
+  if smallest_patch > width * height { refuse("the speck size is larger than the whole stencil") }
+
+  pixel_frame = Frame { origin, pitch: millimeters(pixel) }
+  var places = paint(design, pixel_frame, width, height)
+  design.outline.paint_edge(pixel_frame, outline_clearance, edit places, (edit place) => {
+    place = :outside
+  })
+
+  if places.cells.all(place => place is :outside) { refuse("the outline has no room inside it") }
+
+  cell_frame = Frame { origin, pitch: millimeters(cell) }
+  cells = paint(design, cell_frame, squares_across(size.x, cell), squares_across(size.y, cell))
+  Sheet { cell, plan: cells.map(place => place.zone_number()), pixel, places, smallest_patch }
+}
+
+pub fn millimeters(length: Microns) -> F64 { F64(length) / 1000.0 }
+
+fn refuse(message: Text) { fail Mistake { line: none, message } }
+
+fn squares_across(length: F64, side: Microns) -> Size {
+  (length / millimeters(side)).ceil().to_int() else panic("a design's numbers are in range")
+}
+
+// The area of a dot that's `speck` across, and half a pixel more, which a patch loses in the SVG.
+fn smallest_patch(speck: Microns, pixel: Microns) -> Size {
+  (pi / 4.0 * (F64(speck) / F64(pixel)).powi(2) + 0.5).ceil().to_int()
+    else panic("a design's numbers are in range")
+}
+
+fn paint(design: Design, frame: Frame, width: Size, height: Size) -> Grid<Place> {
+  var places = Grid.filled(width, height, Place.outside), next_number: u32 = 0
+  design.outline.paint(frame, edit places, (edit place) => { place = :bare })
+  for zone in design.zones {
+    mark: Place = if zone.wish is none { :bare } else { :zone(next_number) }
+    next_number += u32(Int(zone.wish is not none))
+    (zone.area else design.outline).paint(frame, edit places, (edit place) => {
+      if place is not :outside { place = mark }
+    })
+  }
+
+  places
+}
