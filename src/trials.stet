@@ -14,6 +14,27 @@ pub data Look { pattern: Pattern, width: Microns }
 // `grown` is none if the coral died out.
 pub data Trial { chemistry: Chemistry, grown: Look? }
 
+// The trials that were grown for a wish, and the position of the one to use.
+pub type Choice {
+  pub readonly wish: Look,
+  pub readonly trials: List<Trial>,
+  pub readonly chosen: Size,
+} where chosen < trials.size
+  claim every other in @trials { not is_closer(other, @trials[@chosen], @wish) }
+
+pub fn Choice.among(take trials: List<Trial>, wish: Look) -> Choice {
+  require trials.size > 0
+
+  Choice { wish, chosen: closest(trials, wish), trials }
+}
+
+pub fn Choice.trial(self) -> Trial {
+  claim @trials.any(each => identical(each, result))
+  claim every other in @trials { not is_closer(other, result, @wish) }
+
+  @trials[@chosen]
+}
+
 // Adjusting stops once a trial is within this many percent of the wish, or after the last round.
 const close_enough_percent = 1
 const max_rounds = 5
@@ -43,9 +64,12 @@ fn recipes(pattern: Pattern, spread: F64) -> List<Chemistry> {
   rates.map(((feed, kill)) => Chemistry { feed, kill, spread, wall_food })
 }
 
+// `cell` is the side of one of the dish's cells.
+pub fn choose(wish: Look, cell: Microns) -> Choice { Choice.among(run(wish, cell), wish) }
+
 // Tries each recipe, and then adjusts each one's spread by how far it missed, until one is close
-// enough or none can be adjusted. `cell` is the side of one of the dish's cells.
-pub fn run(wish: Look, cell: Microns) -> List<Trial> {
+// enough or none can be adjusted.
+fn run(wish: Look, cell: Microns) -> List<Trial> {
   require cell > 0
   claim result.size > 0
 
@@ -63,7 +87,7 @@ pub fn run(wish: Look, cell: Microns) -> List<Trial> {
 }
 
 // Returns the position of the trial that came closest to the wish.
-pub fn closest(trials: [Trial], wish: Look) -> Size {
+fn closest(trials: [Trial], wish: Look) -> Size {
   require trials.size > 0
   claim result < trials.size
   claim every other in trials { not is_closer(other, trials[result], wish) }
@@ -107,6 +131,7 @@ fn adjusted(trial: Trial, wish: Look) -> Chemistry? {
   Chemistry { ..trial.chemistry, spread }
 }
 
+// Converts a length that's counted in units of `unit` microns.
 pub fn microns(width: F64, unit: F64) -> Microns {
   (width * unit).round().to_int(0, 1_000_000_000_000) else panic("a ridge fits on its sheet")
 }
