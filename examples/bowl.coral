@@ -1,0 +1,6 @@
+# The wall of a bowl, laid flat. Bold ridges at the rim get finer, and end in spots at the foot.
+outline fan 0,0 70 170 -60 60
+
+maze everywhere ridge 4.5
+maze circle 0,0 128 ridge 2.5
+spots circle 0,0 96 ridge 2.5

@@ -1,0 +1,35 @@
+import ./dish { Chemistry }
+import ./trials { Choice, Look }
+
+fn grown_at(measured: Microns?) -> GrownZone {
+  chemistry = Chemistry { feed: 0.037, kill: 0.06, spread: 0.5, wall_food: 1.0 }
+  tried = [
+    Trial { chemistry, grown: none },
+    Trial { chemistry, grown: Look { pattern: :maze, width: 2950 } },
+  ]
+  choice = Choice.among(tried, Look { pattern: :maze, width: 3000 })
+  GrownZone { line: 4, choice, is_visible: true, measured }
+}
+
+test "a zone shows its measured width and the trial that it used, or else every trial" {
+  first = "line 4, maze: asked for 3.00 mm, measured 3.10 mm\n"
+  unused = "       trial 1 of 2: feed 0.037, kill 0.06, spread 0.500 grew nothing\n"
+  used = "  used trial 2 of 2: feed 0.037, kill 0.06, spread 0.500 grew 2.95 mm maze\n"
+  expect zone(grown_at(3100), false) == first + used
+  expect zone(grown_at(3100), true) == first + unused + used
+}
+
+test "a miss is named, with its size" {
+  expect outcome(grown_at(3300)) == "measured 3.30 mm"
+  expect outcome(grown_at(3310)) == "measured 3.31 mm, missed: 0.31 mm too wide"
+  expect outcome(grown_at(1200)) == "measured 1.20 mm, missed: 1.80 mm too narrow"
+  expect outcome(grown_at(none)) == "missed: no ridges are left to measure"
+  expect outcome(GrownZone { ..grown_at(none), is_visible: false }).contains("under later zones")
+}
+
+test "the measured width is reported, however far off it is" (
+  measured: Microns,
+  lists_trials: Bool,
+) {
+  expect zone(grown_at(measured), lists_trials).contains("measured {length(measured)}")
+}
