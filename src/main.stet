@@ -7,6 +7,7 @@ import system
 import ./design { Mistake }
 import ./piece
 import ./ppm
+import ./preview
 import ./report
 import ./sheet
 
@@ -22,7 +23,7 @@ Options is cli.Cli { design as "DESIGN", out as "-o --out FOLDER" }
 
 data Failure { exit_code: u8, message: Text }
 
-const picture_names = ["stencil.ppm"]
+const picture_names = ["stencil.ppm", "preview.ppm"]
 
 fn run(options: Options) {
   (source, folder) = (options.design.path(), options.out.path())
@@ -41,6 +42,8 @@ fn run(options: Options) {
   made = piece.make(wanted, laid_out, options.seed)
   ridges = made.stencil.ridges
   io.save("{folder}/stencil.ppm", ppm.black_and_white(ridges))
+  ridge_pixels = wanted.narrowest_ridge / laid_out.pixel
+  io.save("{folder}/preview.ppm", preview.draw(ridges, laid_out.places, ridge_pixels))
 
   for zone in made.zones { io.write_stdout(report.zone(zone, options.trials)) }
   io.write_stdout(report.stencil(made.stencil, laid_out.pixel, wanted.speck))

@@ -1,7 +1,7 @@
 // Writes pictures in the binary PPM format.
 import ./grid { Grid }
 
-pub fn header(width: Size, height: Size) -> List<u8> { copy "P6\n{width} {height}\n255\n".bytes }
+fn header(width: Size, height: Size) -> List<u8> { copy "P6\n{width} {height}\n255\n".bytes }
 
 // Returns a picture in which true is black and false is white.
 pub fn black_and_white(picture: Grid<Bool>) -> List<u8> {
@@ -15,6 +15,16 @@ pub fn black_and_white(picture: Grid<Bool>) -> List<u8> {
 
     level: u8 = if is_black { 0 } else { 255 }
     bytes.extend([level, level, level])
+  }
+
+  bytes
+}
+
+// `color_at` gives the red, green and blue at a column and a row.
+pub fn in_color(width: Size, height: Size, color_at: fn(Int, Int) -> [u8; 3]) -> List<u8> {
+  var bytes = header(width, height)
+  for y in 0..height {
+    for x in 0..width { bytes.extend(color_at(x, y)) }
   }
 
   bytes
