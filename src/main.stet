@@ -10,6 +10,7 @@ import ./ppm
 import ./preview
 import ./report
 import ./sheet
+import ./svg
 
 // Grows coral mazes and spots inside an outline, with ridges of the width that you ask for.
 data Options {
@@ -23,7 +24,7 @@ Options is cli.Cli { design as "DESIGN", out as "-o --out FOLDER" }
 
 data Failure { exit_code: u8, message: Text }
 
-const picture_names = ["stencil.ppm", "preview.ppm"]
+const picture_names = ["stencil.ppm", "stencil.svg", "preview.ppm"]
 
 fn run(options: Options) {
   (source, folder) = (options.design.path(), options.out.path())
@@ -42,6 +43,7 @@ fn run(options: Options) {
   made = piece.make(wanted, laid_out, options.seed)
   ridges = made.stencil.ridges
   io.save("{folder}/stencil.ppm", ppm.black_and_white(ridges))
+  io.save("{folder}/stencil.svg", svg.stencil(ridges, laid_out.pixel))
   ridge_pixels = wanted.narrowest_ridge / laid_out.pixel
   io.save("{folder}/preview.ppm", preview.draw(ridges, laid_out.places, ridge_pixels))
 
