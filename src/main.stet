@@ -42,13 +42,21 @@ fn run(options: Options) {
 
   made = piece.make(wanted, laid_out, options.seed)
   ridges = made.stencil.ridges
-  io.save("{folder}/stencil.ppm", ppm.black_and_white(ridges))
-  io.save("{folder}/stencil.svg", svg.stencil(ridges, laid_out.pixel))
-  ridge_pixels = wanted.narrowest_ridge / laid_out.pixel
-  io.save("{folder}/preview.ppm", preview.draw(ridges, laid_out.places, ridge_pixels))
+  has_two_colors = ridges.cells.has(true) and ridges.cells.has(false)
+  if has_two_colors {
+    io.save("{folder}/stencil.ppm", ppm.black_and_white(ridges))
+    io.save("{folder}/stencil.svg", svg.stencil(ridges, laid_out.pixel))
+    ridge_pixels = wanted.narrowest_ridge / laid_out.pixel
+    io.save("{folder}/preview.ppm", preview.draw(ridges, laid_out.places, ridge_pixels))
+  }
 
   for zone in made.zones { io.write_stdout(report.zone(zone, options.trials)) }
   io.write_stdout(report.stencil(made.stencil, laid_out.pixel, wanted.speck))
+  if not has_two_colors {
+    message =
+      "the stencil would be blank, so nothing was saved: try larger zones or a smaller speck"
+    fail Mistake { line: none, message }
+  }
 }
 
 fn report_error(exit_code: u8, message: Str) -> u8 {

@@ -27,6 +27,17 @@ test "a mistake in the design exits with 1, and saves nothing" with scenarios {
   })
 }
 
+test "a stencil with only one color isn't saved, but its zones are still reported" with scenarios {
+  set_time_limit(120s)
+  with_tool(() => {
+    write_file("tiny", "outline circle 0,0 15\nmaze circle 0,0 1 ridge 3\nspeck 4")
+    result = run_command("tiny --out made")
+    expect result.exit_code == 1 and result.stderr.contains("the stencil would be blank")
+    expect result.stdout.starts_with("line 2, maze: asked for 3.00 mm, missed: no ridges")
+    for name in picture_names { expect read_file_bytes("made/{name}") is none }
+  })
+}
+
 test "a wrong command line or a missing design exits with 2" with scenarios {
   with_tool(() => {
     expect run_command("coaster").exit_code == 2

@@ -5,6 +5,8 @@ fn header(width: Size, height: Size) -> List<u8> { copy "P6\n{width} {height}\n2
 
 // Returns a picture in which true is black and false is white.
 pub fn black_and_white(picture: Grid<Bool>) -> List<u8> {
+  proved require picture.cells.has(true) and picture.cells.has(false)
+
   // After the header come the pixels and nothing else, and each is pure black or pure white.
   claim is_drawn(result, header(picture.width, picture.height), picture.cells)
 
