@@ -11,6 +11,7 @@ pub fn cut(take ridges: Grid<Bool>, places: Grid<Place>, smallest_patch: Size) -
 
   // Nothing grows outside the outline, or on bare surface.
   claim keeps_to_zones(result.ridges.cells, places.cells)
+  claim patches.has_no_specks(result.ridges, smallest_patch)
 
   for i in 0..places.cells.size {
     if places.cells[i] is not :zone(_) { ridges.cells[i] = false }
@@ -32,6 +33,8 @@ pub fn cut(take ridges: Grid<Bool>, places: Grid<Place>, smallest_patch: Size) -
     erase(edit ridges.cells, crumb)
     specks += 1
   }
+
+  if not patches.are_all_at_least(ridges, smallest_patch) { panic("cleaning left a speck") }
 
   Stencil { ridges, specks }
 }
