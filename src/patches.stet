@@ -43,7 +43,6 @@ pub fn are_all_at_least(picture: Grid<Bool>, size: Size) -> Bool {
 
   var is_seen = List.filled(picture.cells.size, false)
   for start in 0..picture.cells.size {
-    invariant every at in 0..start { is_seen[at] }
     invariant every at in 0..is_seen.size {
       if is_seen[at] { is_in_no_speck(picture, at, size) }
     }
@@ -103,17 +102,11 @@ fn flood(picture: Grid<Bool>, start: Size, edit is_seen: [Bool]) -> List<Size> {
   var patch: List<Size> = [start], done = 0
   is_seen[start] = true
   while done < patch.size {
-    invariant patch.size > 0 and patch[0] == start and patch.all(each => each < is_seen.size)
     invariant holds_together(picture, patch) and patch.all_distinct(each => each)
     invariant every i in 0..is_seen.size { is_seen[i] == ((old is_seen)[i] or patch.has(i)) }
 
     at = patch[done]
     for next in neighbors(at, picture.width, picture.cells.size) {
-      invariant patch.size > 0 and patch[0] == start and patch.all(each => each < is_seen.size)
-      invariant holds_together(picture, patch) and patch.all_distinct(each => each)
-      invariant every i in 0..is_seen.size { is_seen[i] == ((old is_seen)[i] or patch.has(i)) }
-      invariant patch.has(at)
-
       if not is_seen[next] and picture.cells[next] == picture.cells[at] {
         is_seen[next] = true
         patch.push(next)

@@ -12,9 +12,7 @@ pub fn black_and_white(picture: Grid<Bool>) -> List<u8> {
 
   start = header(picture.width, picture.height)
   var bytes = copy start
-  for at, is_black in picture.cells {
-    invariant is_drawn(bytes, start, picture.cells[..at])
-
+  for is_black in picture.cells {
     level: u8 = if is_black { 0 } else { 255 }
     bytes.extend([level, level, level])
   }
