@@ -24,7 +24,7 @@ const cells_per_ridge = 6
 const pixels_per_ridge = 20
 const coarsest_pixel = 200
 
-// A sheet of this size takes about 2 GB of memory.
+// A sheet of this size takes about 1.5 GB of memory.
 const max_pixels = 64_000_000
 
 // A pixel counts as inside only if its center is this many pixels from the outline. Half a pixel

@@ -1,0 +1,83 @@
+#!/usr/bin/env python3
+# Checks the rules on the files that $PROGRAM saves, with none of its own code.
+import math
+import os
+import re
+import subprocess
+
+# The fine zone has a bare circle, and a bare dot that's below the speck size. The bold zone asks
+# for six times the fine one's width, which is more than the chemistry can reach.
+DESIGN = """outline circle 0,0 50
+speck 1.5
+maze everywhere ridge 12
+maze rectangle -50,-50 0,50 ridge 2
+bare circle -25,0 8
+bare circle -25,25 0.3
+"""
+PIXEL, MARGIN = 0.1, 2
+
+with open("plate", "w") as file:
+    file.write(DESIGN)
+report = subprocess.check_output([os.environ["PROGRAM"], "plate", "--out", "made", "--trials"], text=True)
+
+
+def read_ppm(name):
+    with open(f"made/{name}", "rb") as file:
+        magic, size, depth, data = file.read().split(b"\n", 3)
+    assert (magic, size, depth, len(data)) == (b"P6", b"1040 1040", b"255", 3 * 1040 * 1040)
+    return {(i % 1040, i // 1040): data[3 * i : 3 * i + 3] for i in range(1040 * 1040)}
+
+
+def millimeters(coordinate):
+    return coordinate * PIXEL - 50 - MARGIN
+
+
+def beside(x, y):
+    return (x - 1, y), (x + 1, y), (x, y - 1), (x, y + 1)
+
+
+assert len(set(read_ppm("preview.ppm").values())) > 1000, "the preview isn't shaded"
+
+stencil = read_ppm("stencil.ppm")
+assert set(stencil.values()) == {b"\0\0\0", b"\xff\xff\xff"}
+ridges = {at for at, color in stencil.items() if color == b"\0\0\0"}
+
+for x, y in ridges:
+    center = (millimeters(x + 0.5), millimeters(y + 0.5))
+    assert math.hypot(*center) + PIXEL * math.sqrt(0.5) <= 50, f"{center} is outside"
+    assert math.dist(center, (-25, 0)) > 7.99 and math.dist(center, (-25, 25)) > 0.29, f"{center} is bare"
+
+unseen = set(stencil)
+while unseen:
+    patch = [unseen.pop()]
+    for at in patch:
+        for other in beside(*at):
+            if other in unseen and stencil[other] == stencil[at]:
+                unseen.remove(other)
+                patch.append(other)
+    assert len(patch) * PIXEL**2 >= math.pi / 4 * 1.5**2, f"there's a speck at {patch[0]}"
+
+with open("made/stencil.svg") as file:
+    svg = file.read()
+assert "width='104mm' height='104mm'" in svg
+assert re.findall(r"(?:fill|stroke)='(.*?)'", svg) == ["white", "black"]
+for start, moves in re.findall(r"^M(.*)l(.*)z$", svg, re.MULTILINE):
+    numbers = [int(word) for word in (start + moves).split()]
+    x = y = 0
+    for dx, dy in zip(numbers[::2], numbers[1::2]):
+        x, y = x + dx, y + dy
+        assert math.hypot(millimeters(x / 2), millimeters(y / 2)) <= 50
+
+bold, fine = re.split(r"^line ", report, flags=re.MULTILINE)[1:]
+for zone, wish in (bold, 12), (fine, 2):
+    misses = [abs(float(width) - wish) for width in re.findall(r"grew (\S+) mm maze", zone)]
+    used = float(re.search(r"used .* grew (\S+) mm maze", zone)[1])
+    assert abs(used - wish) <= min(misses) + 0.011, zone  # The report rounds to 0.01 mm.
+assert re.match(r"3, maze: asked for 12.00 mm, measured [789]\.\d\d mm, missed: .* too narrow", bold), bold
+
+# A long ridge's width is twice its area over the length of its edge. Pixel sides overstate that
+# length by 4 / pi on average.
+left = [at for at in ridges if millimeters(at[0]) < -3]
+edge = sum(other not in ridges for at in left for other in beside(*at)) * math.pi / 4
+measured = float(re.search(r"measured (\S+) mm\n", fine)[1])
+assert abs(2 * len(left) / edge * PIXEL / measured - 1) < 0.1, fine
