@@ -1,3 +1,5 @@
+import ./figure { Figure, Point }
+
 fn sheet_of(text: Str) -> Sheet { lay_out(design.parse(text)) }
 
 test "later zones lie on top, unmarked surface is bare, and no zone leaves the outline" {
@@ -36,4 +38,95 @@ test "a design that can't be drawn is refused" {
     "outline polygon 0,0 5,5 9,9\nmaze everywhere ridge 2",
   )
   expect sheet_of(text) fails Mistake { line: none, .. }
+}
+
+// The ridges are 4 mm, so the margin is too, a pixel is 0.2 mm and a cell is 0.666 mm.
+data Layer { is_bare: Bool, area: Figure? }
+type Layers = List<Layer> where it.size <= 4
+
+fn design_text(outline: Figure, layers: [Layer]) -> Text {
+  var text = "outline {outline.words()}\nridge 4\n"
+  for layer in layers {
+    kind = if layer.is_bare { "bare" } else { "maze" }
+    text.add("{kind} {layer.area?.words() else "everywhere"}\n")
+  }
+
+  text
+}
+
+// What README.md puts at a point inside the outline, or none if it's too near an edge to tell.
+fn place_at(layers: [Layer], point: Point) -> Place? {
+  for i, layer in reverse layers {
+    depth = layer.area?.depth(point) else 1.0
+    if depth.abs() < 0.002 { return none }
+    if depth < 0.0 { continue }
+
+    return if layer.is_bare {
+      :bare
+    } else {
+      :zone(u32(layers[..i].count(each => not each.is_bare)))
+    }
+  }
+
+  :bare
+}
+
+fn expect_true_to_figures(outline: Figure, layers: [Layer]) {
+  wanted = design.parse(design_text(outline, layers))
+  origin = wanted.outline.bounds().0 - vec2(4.0, 4.0)
+  sheet = lay_out(wanted) catch e {
+    expect e.message == "the outline has no room inside it"
+    depths =
+      Grid.filled_by(90, 90, (x, y) => outline.depth(origin + vec2(F64(x), F64(y)).scale(0.4)))
+    expect depths.cells.all(depth => depth < 0.5)
+    return
+  }
+
+  for i, place in sheet.places.cells {
+    (x, y) = (i % sheet.places.width, i / sheet.places.width)
+    center = origin + vec2(F64(x) + 0.5, F64(y) + 0.5).scale(0.2)
+    if place is :outside {
+      // No more than a pixel and a half or so is given up along the outline.
+      expect outline.depth(center) < 0.32
+    } else {
+      // Even the pixel's corners are inside.
+      expect outline.depth(center) > 0.142
+      if place_at(layers, center) is some(expected) { expect place == expected }
+    }
+  }
+
+  for i, zone in sheet.plan.cells {
+    (x, y) = (i % sheet.plan.width, i / sheet.plan.width)
+    center = origin + vec2(F64(x) + 0.5, F64(y) + 0.5).scale(0.666)
+    if outline.depth(center) < -0.002 { expect zone is none }
+    if outline.depth(center) > 0.002 and place_at(layers, center) is some(expected) {
+      expect zone == expected.zone_number()
+    }
+  }
+}
+
+const lopsided_figures: List<Figure> = [
+  :rectangle((5, -3), (-2, 6)),
+  :circle((2, -1), 5),
+  :ring((-1, 2), 3, 3),
+  :fan((1, -2), 3, 4, 20, 130),
+  :fan((0, 1), 2, 4, -100, 290),
+  :polygon([(-6, -5), (6, -2), (0, 0), (3, 6)]),
+]
+
+test "each kind of shape is where its words say, as an outline, a zone and bare surface" {
+  shape = lopsided_figures[each(0..lopsided_figures.size)]
+  (tile, everywhere) = (Figure.rectangle((-6, -6), (6, 6)), Layer { is_bare: false, area: none })
+  expect_true_to_figures(shape, [everywhere])
+  expect_true_to_figures(tile, [everywhere, Layer { is_bare: each(true, false), area: shape }])
+}
+
+test "every pixel and cell of any design is marked as its true shapes say" (
+  outline: Figure,
+  below: Layers,
+  growing: Figure?,
+  above: Layers,
+) {
+  set_time_limit(120s)
+  expect_true_to_figures(outline, below + [Layer { is_bare: false, area: growing }] + above)
 }
