@@ -10,8 +10,11 @@ pub type Shape { loops: List<List<Point>> }
 // A grid laid over the page: its top left corner, and the side of one of its squares.
 pub data Frame { origin: Point, pitch: F64 }
 
-// An arc with this many edges is within a twentieth of a pixel of the true one, on any sheet.
-const edges_per_arc = 720
+// An arc has at least this many edges, and more if it takes more to stay within `arc_tolerance`
+// millimeters of the true one. That's under half of the finest pixel.
+const least_edges_per_arc = 720
+const arc_tolerance = 0.002
+
 const edges_per_curve_span = 48
 
 pub fn polygon(corners: [Point]) -> Shape { Shape { loops: [copy corners] } }
@@ -48,8 +51,11 @@ pub fn curve(points: [Point]) -> Shape {
 
 // Angles are in degrees, clockwise from straight up.
 fn arc(center: Point, radius: F64, from: F64, to: F64) -> List<Point> {
-  List.filled_by(edges_per_arc + 1, i => {
-    angle = (from + (to - from) * F64(i) / F64(edges_per_arc)).to_radians()
+  // An edge that spans `a` radians is at most radius * a * a / 8 from the arc.
+  needed = (to - from).abs().to_radians() * (radius / (8.0 * arc_tolerance)).sqrt()
+  edges = max(needed.ceil().to_int() else panic("a radius is in range"), least_edges_per_arc)
+  List.filled_by(edges + 1, i => {
+    angle = (from + (to - from) * F64(i) / F64(edges)).to_radians()
     center + vec2(angle.sin(), -angle.cos()).scale(radius)
   })
 }

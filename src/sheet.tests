@@ -130,3 +130,15 @@ test "every pixel and cell of any design is marked as its true shapes say" (
   set_time_limit(120s)
   expect_true_to_figures(outline, below + [Layer { is_bare: false, area: growing }] + above)
 }
+
+test "bare surface is kept to the nearest pixel, even if its edge is part of a huge circle" {
+  // The circle's edge crosses the tile about a quarter of a degree from upright.
+  radius = each(20_000.0, 99_000.0)
+  center = vec2(7.0 + radius, 0.0044 * radius)
+  area = each("circle {center.x},{center.y} {radius}", "ring {center.x},{center.y} 1 {radius}")
+  sheet = sheet_of("outline rectangle -10,-2 10,2\nmaze everywhere ridge 2\nbare {area}")
+  for x in 30..210 {
+    depth = radius - (vec2((F64(x) + 0.5) * 0.1 - 12.0, 0.05) - center).length()
+    if depth.abs() > 0.002 { expect (sheet.places.at(x, 40) is :bare) == (depth > 0.0) }
+  }
+}
