@@ -1,9 +1,9 @@
 #!/usr/bin/env python3
 # Checks the rules on the files that $PROGRAM saves, with none of its own code.
 import math
-import os
 import re
-import subprocess
+
+from saved import Piece, beside, patches, read_ppm
 
 # The fine zone has a bare circle, and a bare dot that's below the speck size. The bold zone asks
 # for six times the fine one's width, which is more than the chemistry can reach.
@@ -16,45 +16,24 @@ bare circle -25,25 0.3
 """
 PIXEL, MARGIN = 0.1, 2
 
-with open("plate", "w") as file:
-    file.write(DESIGN)
-report = subprocess.check_output([os.environ["PROGRAM"], "plate", "--out", "made", "--trials"], text=True)
-
-
-def read_ppm(name):
-    with open(f"made/{name}", "rb") as file:
-        magic, size, depth, data = file.read().split(b"\n", 3)
-    assert (magic, size, depth, len(data)) == (b"P6", b"1040 1040", b"255", 3 * 1040 * 1040)
-    return {(i % 1040, i // 1040): data[3 * i : 3 * i + 3] for i in range(1040 * 1040)}
+piece = Piece("made", DESIGN, (-50 - MARGIN, -50 - MARGIN), PIXEL, ["--trials"])
+report, ridges = piece.report, piece.ridges
 
 
 def millimeters(coordinate):
     return coordinate * PIXEL - 50 - MARGIN
 
 
-def beside(x, y):
-    return (x - 1, y), (x + 1, y), (x, y - 1), (x, y + 1)
-
-
-assert len(set(read_ppm("preview.ppm").values())) > 1000, "the preview isn't shaded"
-
-stencil = read_ppm("stencil.ppm")
-assert set(stencil.values()) == {b"\0\0\0", b"\xff\xff\xff"}
-ridges = {at for at, color in stencil.items() if color == b"\0\0\0"}
+width, height, preview = read_ppm("made/preview.ppm")
+assert (width, height) == (piece.width, piece.height) == (1040, 1040)
+assert len({preview[i : i + 3] for i in range(0, len(preview), 3)}) > 1000, "the preview isn't shaded"
 
 for x, y in ridges:
     center = (millimeters(x + 0.5), millimeters(y + 0.5))
     assert math.hypot(*center) + PIXEL * math.sqrt(0.5) <= 50, f"{center} is outside"
     assert math.dist(center, (-25, 0)) > 7.99 and math.dist(center, (-25, 25)) > 0.29, f"{center} is bare"
 
-unseen = set(stencil)
-while unseen:
-    patch = [unseen.pop()]
-    for at in patch:
-        for other in beside(*at):
-            if other in unseen and stencil[other] == stencil[at]:
-                unseen.remove(other)
-                patch.append(other)
+for patch in [*patches(ridges), *patches(set(piece.pixels()) - ridges)]:
     assert len(patch) * PIXEL**2 >= math.pi / 4 * 1.5**2, f"there's a speck at {patch[0]}"
 
 with open("made/stencil.svg") as file:
