@@ -1,4 +1,6 @@
 # Runs $PROGRAM on a design, and reads what it saved, with none of the program's own code.
+import collections
+import itertools
 import math
 import os
 import re
@@ -53,3 +55,59 @@ def patches(pixels):
                     unseen.remove(other)
                     patch.append(other)
         yield patch
+
+
+def check_svg(piece):
+    """Fills the SVG as a viewer would, and compares it with stencil.ppm at every pixel's center."""
+    with open(f"{piece.name}/stencil.svg") as file:
+        svg = file.read()
+
+    # Nothing else is allowed in it, since a transform or a second shape would change what's drawn.
+    width, height = 2 * piece.width, 2 * piece.height
+    parts = re.fullmatch(
+        rf"<svg xmlns='http://www.w3.org/2000/svg' width='(\S+)mm' height='(\S+)mm' viewBox='0 0 {width} {height}'>\n"
+        rf"<rect width='{width}' height='{height}' fill='white'/>\n"
+        r"<path fill='black' fill-rule='evenodd' d='\n((?:M[-\d ]+l[-\d ]+z\n)+)'/>\n</svg>\n",
+        svg,
+    )
+    assert parts, f"{piece.name}: the SVG isn't one black path on white"
+    assert math.isclose(float(parts[1]), piece.width * piece.pixel), piece.name
+    assert math.isclose(float(parts[2]), piece.height * piece.pixel), piece.name
+
+    # A unit is half a pixel, so the centers are at odd numbers.
+    crossings = collections.defaultdict(list)
+    for loop in parts[3].splitlines():
+        numbers = [int(word) for word in re.findall(r"-?\d+", loop)]
+        corners = list(zip(itertools.accumulate(numbers[::2]), itertools.accumulate(numbers[1::2])))
+        for (ax, ay), (bx, by) in zip(corners, corners[1:] + corners[:1]):
+            for y in range(min(ay, by) // 2, max(ay, by) // 2):
+                crossings[y].append(ax + (bx - ax) * (2 * y + 1 - ay) / (by - ay))
+
+    filled = set()
+    for y, row in crossings.items():
+        ends = [math.ceil((x - 1) / 2) for x in sorted(row)]
+        filled.update((x, y) for start, end in zip(ends[::2], ends[1::2]) for x in range(start, end))
+    assert filled == piece.ridges, f"{piece.name}: the SVG differs at {len(filled ^ piece.ridges)} pixels"
+
+
+def check_preview(piece, is_inside):
+    """Expects pale clay on the stencil's ridges, green glaze between them, and a dark table outside."""
+    width, height, colors = read_ppm(f"{piece.name}/preview.ppm")
+    assert (width, height) == (piece.width, piece.height), piece.name
+
+    def expected(at):
+        return "clay" if at in piece.ridges else "glaze" if is_inside(*piece.center(at)) else "table"
+
+    seen = set()
+    for y in range(0, height, 3):
+        for x in range(0, width, 3):
+            at = 3 * (y * width + x)
+            red, green = colors[at], colors[at + 1]
+            shown = "glaze" if green > red else "clay" if red > 128 else "table"
+
+            # The preview rounds every edge off, and glaze pools at a ridge's foot, even on the outline.
+            near = {expected((x + dx, y + dy)) for dx in (-2, 0, 2) for dy in (-2, 0, 2)}
+            if len(near) == 1:
+                assert {shown} == near, f"{piece.name}: the preview has {shown} at {x},{y}"
+                seen.add(shown)
+    assert seen == {"clay", "glaze", "table"}, piece.name

@@ -1,11 +1,12 @@
 #!/usr/bin/env python3
 # Grows a piece in each kind of outline, and one with each kind of bare zone. Checks on the saved
-# stencils that ridges fill the surface that they were given, and are nowhere else.
+# stencils that ridges fill the surface that they were given, and are nowhere else, and that the
+# three pictures show the same piece.
 import functools
 import math
 from collections import namedtuple
 
-from saved import Piece, beside
+from saved import Piece, beside, check_preview, check_svg
 
 RIDGE, PIXEL = 2, 0.1
 
@@ -77,6 +78,8 @@ def check(name, outline, bare=()):
     design = f"outline {outline.words}\nmaze everywhere ridge {RIDGE}\n"
     design += "".join(f"bare {shape.words}\n" for shape in bare)
     piece = Piece(name, design, [start - RIDGE for start in outline.corner], PIXEL)
+    check_svg(piece)
+    check_preview(piece, outline.has)
 
     for at in piece.ridges:
         center = piece.center(at)
