@@ -3,6 +3,7 @@
 import math { pi }
 import ./grid { Grid }
 import ./patches
+import ./sheet { Place }
 
 pub type Pattern = maze | spots
 
@@ -15,22 +16,64 @@ const caliper_step = 0.5
 // A spot that's about to divide is up to this many times the area of a round one.
 const largest_spot = 2.5
 
-// Returns the typical ridge width of each group, in pixels, or none if a group has no ridges.
-// `group_of` gives a pixel's group, or none to leave it out.
+// Returns the typical ridge width of each zone, in pixels, or none if a zone has no ridges.
 //
 // It works like calipers, which are laid straight across the ridge from each pixel on its edge. So
 // a spot's width is its diameter.
-pub fn widths(ridges: Grid<Bool>, groups: Size, group_of: fn(Int, Int) -> Size?) -> List<F64?> {
-  var readings = List.filled(groups, List<F64>())
+pub fn widths(ridges: Grid<Bool>, places: Grid<Place>, zones: Size) -> List<F64?> {
+  require places.width == ridges.width, places.height == ridges.height
+
+  // A zone's width comes from all of its own readings, and from no other zone's.
+  claim result.size == zones
+  claim every zone in 0..zones { identical(result[zone], width_of_zone(ridges, places, zone)) }
+
+  var readings = List.filled(zones, List<F64>())
   for y in 0..ridges.height {
+    invariant every zone in 0..zones {
+      identical(readings[zone][..], readings_before(0, y, ridges, places, zone))
+    }
+
     for x in 0..ridges.width {
-      if is_on_edge(ridges, x, y) and group_of(x, y) is some(group) {
-        if distance_across(ridges, x, y) is some(distance) { readings[group].push(distance) }
+      invariant every zone in 0..zones {
+        identical(readings[zone][..], readings_before(x, y, ridges, places, zone))
+      }
+
+      if is_on_edge(ridges, x, y) and places.at(x, y) is :zone(zone) {
+        if distance_across(ridges, x, y) is some(distance) { readings[zone].push(distance) }
       }
     }
   }
 
   readings.map(each => mean_of_middle_half(each))
+}
+
+// The width that comes from measuring one zone by itself. No real list is longer than 2^48.
+pub spec fn width_of_zone(ridges: Grid<Bool>, places: Grid<Place>, zone: Int) -> F64? {
+  readings = readings_before(0, ridges.height, ridges, places, zone)
+  if readings.size <= 1 << 48 { mean_of_middle_half(readings) } else { none }
+}
+
+// The readings that start in a zone, from the top left of the picture up to pixel (x, y).
+spec fn readings_before(
+  x: Int,
+  y: Int,
+  ridges: Grid<Bool>,
+  places: Grid<Place>,
+  zone: Int,
+) -> [F64] {
+  decreases (y, x)
+
+  if x == 0 and 0 < y <= ridges.height {
+    return readings_before(ridges.width, y - 1, ridges, places, zone)
+  }
+
+  if not (0 < x <= ridges.width and 0 <= y < ridges.height) { return [] }
+
+  earlier = readings_before(x - 1, y, ridges, places, zone)
+  is_in_zone = places.get(x - 1, y) is some(:zone(number)) and number == zone
+  if not (is_in_zone and is_on_edge(ridges, x - 1, y)) { return earlier }
+
+  if distance_across(ridges, x - 1, y) is some(distance) { earlier + [distance] } else { earlier }
 }
 
 // Says whether most of the ridges' area is in spots, given how many pixels wide the ridges are.

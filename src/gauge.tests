@@ -11,7 +11,7 @@ fn dots(width: F64) -> Grid<Bool> {
 }
 
 fn width_of(ridges: Grid<Bool>) -> F64 {
-  widths(ridges, 1, (_, _) => 0)[0] else panic("there are ridges")
+  widths(ridges, ridges.map(_ => Place.zone(0)), 1)[0] else panic("there are ridges")
 }
 
 test "stripes are measured to 2% at any angle" {
@@ -34,7 +34,8 @@ test "a spot's width is its diameter" {
   expect pattern(dots(width), width) == :spots
 }
 
-test "each group is measured apart, and one with no ridges has no width" {
+test "each zone is measured apart, and one with no ridges has no width" {
   ridges = Grid.filled_by(100, 200, (x, _) => 10 <= x < 20 or 40 <= x < 56)
-  expect widths(ridges, 3, (x, _) => x / 34) == [10.0, 16.0, none]
+  places = Grid.filled_by(100, 200, (x, _) => Place.zone(u32(x / 34)))
+  expect widths(ridges, places, 3) == [10.0, 16.0, none]
 }

@@ -1,9 +1,9 @@
 // Takes a design through its trials and its growing, to a stencil that has been measured.
 import ./design { Design }
 import ./develop
-import ./dish
+import ./dish { Chemistry }
 import ./gauge
-import ./sheet { Sheet }
+import ./sheet { Place, Sheet }
 import ./stencil { Stencil }
 import ./trials { Choice, Look, Microns }
 
@@ -14,28 +14,62 @@ pub data Piece { stencil: Stencil, zones: List<GrownZone> }
 pub data GrownZone { line: Int, choice: Choice, is_visible: Bool, measured: Microns? }
 
 pub fn make(design: Design, sheet: Sheet, seed: Int) -> Piece {
-  // Zones with the same wish share their trials.
-  var choices = Map<Look, Choice>()
-  var zones = design.wishes().map(((line, wish)) => GrownZone {
-    line,
-    choice: choices.get_or_insert_by(wish, () => trials.choose(wish, sheet.cell)),
-    is_visible: false,
-    measured: none,
+  // Each zone's width is measured on its own part of the finished stencil, hit or miss.
+  claim every number, zone in result.zones {
+    match gauge.width_of_zone(result.stencil.ridges, sheet.places, number) {
+      some(pixels) => zone.measured == trials.microns(pixels, F64(sheet.pixel))
+      none => zone.measured is none
+    }
+  }
+
+  // A zone is only called hidden if it has no pixel.
+  claim every number, zone in result.zones {
+    zone.is_visible == has_zone(sheet.places.cells, number)
+  }
+
+  wishes = design.wishes()
+  choices = choose_each(wishes, sheet.cell)
+  cut = grow(sheet, choices.map(choice => choice.trial().chemistry), seed)
+  widths = gauge.widths(cut.ridges, sheet.places, wishes.size)
+  is_visible = visible_zones(sheet.places.cells, wishes.size)
+  zones = List.filled_by(wishes.size, number => GrownZone {
+    line: wishes[number].0,
+    choice: choices[number],
+    is_visible: is_visible[number],
+    measured: widths[number].map(pixels => trials.microns(pixels, F64(sheet.pixel))),
   })
 
-  places = sheet.places
-  coral = dish.grow(sheet.plan, zones.map(zone => zone.choice.trial().chemistry), seed)
-  ridges = develop.ridges(coral, places.width, places.height, F64(sheet.pixel) / F64(sheet.cell))
-  cut = stencil.cut(ridges, places, sheet.smallest_patch)
-
-  widths = gauge.widths(cut.ridges, zones.size, (x, y) => Size(try places.at(x, y).zone_number()))
-  for i, width in widths {
-    zones[i].measured = width.map(pixels => trials.microns(pixels, F64(sheet.pixel)))
-  }
-
-  for place in places.cells {
-    if place is :zone(number) { zones[number].is_visible = true }
-  }
-
   Piece { stencil: cut, zones }
+}
+
+// Zones with the same wish share their trials.
+fn choose_each(wishes: [(Int, Look)], cell: Microns) -> List<Choice> {
+  var known = Map<Look, Choice>()
+  wishes.map(((_, wish)) => known.get_or_insert_by(wish, () => trials.choose(wish, cell)))
+}
+
+// `chemistries` has one for each zone, in the order of their numbers.
+fn grow(sheet: Sheet, chemistries: [Chemistry], seed: Int) -> Stencil {
+  places = sheet.places
+  coral = dish.grow(sheet.plan, chemistries, seed)
+  ridges = develop.ridges(coral, places.width, places.height, F64(sheet.pixel) / F64(sheet.cell))
+  stencil.cut(ridges, places, sheet.smallest_patch)
+}
+
+fn visible_zones(places: [Place], zones: Size) -> List<Bool> {
+  claim result.size == zones
+  claim every number in 0..zones { result[number] == has_zone(places, number) }
+
+  var is_visible = List.filled(zones, false)
+  for at, place in places {
+    invariant every number in 0..zones { is_visible[number] == has_zone(places[..at], number) }
+
+    if place is :zone(number) { is_visible[number] = true }
+  }
+
+  is_visible
+}
+
+spec fn has_zone(places: [Place], number: Int) -> Bool {
+  any place in places { place is :zone(each) and each == number }
 }

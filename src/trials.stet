@@ -4,6 +4,7 @@ import ./develop
 import ./dish { Chemistry }
 import ./gauge { Pattern }
 import ./grid { Grid }
+import ./sheet { Place }
 
 // Widths are whole thousandths of a millimeter, so that they compare exactly.
 pub type Microns = Int where 0 <= it <= 1_000_000_000_000
@@ -146,11 +147,11 @@ fn grow_patch(chemistry: Chemistry, cell: Microns) -> Trial {
   coral = dish.grow(plan, [chemistry], trial_seed)
   ridges = develop.ridges(coral, pixels, pixels, 1.0 / F64(pixels_per_cell))
   border = border_share * F64(pixels)
-  widths = gauge.widths(ridges, 1, (x, y) => {
-    if F64(min(x, y)) >= border and F64(pixels - max(x, y)) > border { 0 } else { none }
+  places: Grid<Place> = Grid.filled_by(pixels, pixels, (x, y) => {
+    if F64(min(x, y)) >= border and F64(pixels - max(x, y)) > border { :zone(0) } else { :bare }
   })
 
-  grown = widths[0].map(width => Look {
+  grown = gauge.widths(ridges, places, 1)[0].map(width => Look {
     pattern: gauge.pattern(ridges, width),
     width: microns(width, F64(cell) / F64(pixels_per_cell)),
   })
