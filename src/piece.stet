@@ -1,7 +1,7 @@
 // Takes a design through its trials and its growing, to a stencil that has been measured.
 import ./design { Design }
 import ./develop
-import ./dish { Chemistry }
+import ./dish
 import ./gauge
 import ./sheet { Place, Sheet }
 import ./stencil { Stencil }
@@ -14,6 +14,24 @@ pub data Piece { stencil: Stencil, zones: List<GrownZone> }
 pub data GrownZone { line: Int, choice: Choice, is_visible: Bool, measured: Microns? }
 
 pub fn make(design: Design, sheet: Sheet, seed: Int) -> Piece {
+  // Each wish has one zone, in order, whose trials were grown for that wish at this sheet's scale.
+  claim result.zones.size == design.wishes().size
+  claim every number, zone in result.zones {
+    (line, wish) = design.wishes()[number]
+    zone.line == line
+      and zone.choice.wish == wish
+      and identical(zone.choice, trials.choose(wish, sheet.cell))
+  }
+
+  // The stencil is the one that grows from the trial that each zone names.
+  claim if succeeds {
+    named = result.zones.map(zone => zone.choice.trials[zone.choice.chosen].chemistry)
+    coral = dish.grow(sheet.plan, named, seed)
+    scale = F64(sheet.pixel) / F64(sheet.cell)
+    ridges = develop.ridges(coral, sheet.places.width, sheet.places.height, scale)
+    identical(result.stencil, stencil.cut(ridges, sheet.places, sheet.smallest_patch))
+  }
+
   // Each zone's width is measured on its own part of the finished stencil, hit or miss.
   claim every number, zone in result.zones {
     match gauge.width_of_zone(result.stencil.ridges, sheet.places, number) {
@@ -29,9 +47,14 @@ pub fn make(design: Design, sheet: Sheet, seed: Int) -> Piece {
 
   wishes = design.wishes()
   choices = choose_each(wishes, sheet.cell)
-  cut = grow(sheet, choices.map(choice => choice.trial().chemistry), seed)
-  widths = gauge.widths(cut.ridges, sheet.places, wishes.size)
-  is_visible = visible_zones(sheet.places.cells, wishes.size)
+
+  places = sheet.places
+  coral = dish.grow(sheet.plan, choices.map(choice => choice.trial().chemistry), seed)
+  ridges = develop.ridges(coral, places.width, places.height, F64(sheet.pixel) / F64(sheet.cell))
+  cut = stencil.cut(ridges, places, sheet.smallest_patch)
+
+  widths = gauge.widths(cut.ridges, places, wishes.size)
+  is_visible = visible_zones(places.cells, wishes.size)
   zones = List.filled_by(wishes.size, number => GrownZone {
     line: wishes[number].0,
     choice: choices[number],
@@ -44,16 +67,22 @@ pub fn make(design: Design, sheet: Sheet, seed: Int) -> Piece {
 
 // Zones with the same wish share their trials.
 fn choose_each(wishes: [(Int, Look)], cell: Microns) -> List<Choice> {
-  var known = Map<Look, Choice>()
-  wishes.map(((_, wish)) => known.get_or_insert_by(wish, () => trials.choose(wish, cell)))
-}
+  claim result.size == wishes.size
+  claim every i, choice in result {
+    choice.wish == wishes[i].1 and identical(choice, trials.choose(wishes[i].1, cell))
+  }
 
-// `chemistries` has one for each zone, in the order of their numbers.
-fn grow(sheet: Sheet, chemistries: [Chemistry], seed: Int) -> Stencil {
-  places = sheet.places
-  coral = dish.grow(sheet.plan, chemistries, seed)
-  ridges = develop.ridges(coral, places.width, places.height, F64(sheet.pixel) / F64(sheet.cell))
-  stencil.cut(ridges, places, sheet.smallest_patch)
+  var choices = List<Choice>()
+  for done, (_, wish) in wishes {
+    invariant choices.size == done
+    invariant every i, choice in choices {
+      choice.wish == wishes[i].1 and identical(choice, trials.choose(wishes[i].1, cell))
+    }
+
+    choices.push(choices.first_where(choice => choice.wish == wish) else trials.choose(wish, cell))
+  }
+
+  choices
 }
 
 fn visible_zones(places: [Place], zones: Size) -> List<Bool> {

@@ -66,13 +66,21 @@ fn recipes(pattern: Pattern, spread: F64) -> List<Chemistry> {
 }
 
 // `cell` is the side of one of the dish's cells.
-pub fn choose(wish: Look, cell: Microns) -> Choice { Choice.among(run(wish, cell), wish) }
+pub fn choose(wish: Look, cell: Microns) -> Choice {
+  // The choice is for this wish, and is made among all the trials that were grown.
+  claim result.wish == wish and identical(result.trials, run(wish, cell))
+
+  Choice.among(run(wish, cell), wish)
+}
 
 // Tries each recipe, and then adjusts each one's spread by how far it missed, until one is close
 // enough or none can be adjusted.
 fn run(wish: Look, cell: Microns) -> List<Trial> {
   require cell > 0
   claim result.size > 0
+
+  // What's recorded of a trial is what its own chemistry grew.
+  claim every trial in result { identical(trial, grow_patch(trial.chemistry, cell)) }
 
   first_guess = min(dish.spread_for_width(F64(wish.width) / F64(cell)), dish.max_spread)
   var candidates = recipes(wish.pattern, first_guess), trials = List<Trial>()
