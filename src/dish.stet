@@ -42,8 +42,12 @@ data Rates { feed: List<F32>, loss: List<F32>, spread: List<F32> }
 pub fn grow(plan: Plan, chemistries: [Chemistry], seed: Int) -> Grid<F32> {
   require has_outer_wall(plan)
 
-  // A longer step than this would overshoot, and the amounts would blow up.
-  step_time = 1.0 / max(chemistries.max_by(each => each.spread)?.spread else 1.0, 1.0)
+  // At every step, each cell has the rates of its own zone's chemistry, and a wall has none.
+  claim before step(_, rates, _, _, _) {
+    follows_plan(rates, plan, chemistries, longest_step(chemistries))
+  }
+
+  step_time = longest_step(chemistries)
   steps = (growing_time / step_time).to_int() else panic("a spread is a finite number")
   rates = Rates {
     feed: rate_per_cell(plan, chemistries, each => each.feed * step_time),
@@ -59,6 +63,24 @@ pub fn grow(plan: Plan, chemistries: [Chemistry], seed: Int) -> Grid<F32> {
   }
 
   Grid.filled_by(plan.width, plan.height, (x, y) => amounts[(2 * y + 1) * plan.width + x])
+}
+
+// A longer step than this would overshoot, and the amounts would blow up.
+fn longest_step(chemistries: [Chemistry]) -> F64 {
+  1.0 / max(chemistries.max_by(each => each.spread)?.spread else 1.0, 1.0)
+}
+
+spec fn follows_plan(rates: Rates, plan: Plan, chemistries: [Chemistry], step_time: F64) -> Bool {
+  every i, cell in plan.cells {
+    found = (rates.feed.get(i), rates.loss.get(i), rates.spread.get(i))
+    found is (some(feed), some(loss), some(spread)) and match cell {
+      none => feed == 0.0 and loss == 0.0 and spread == 0.0
+      some(zone) => chemistries.get(zone) is some(own)
+        and identical(feed, F32(own.feed * step_time))
+        and identical(loss, F32((own.feed + own.kill) * step_time))
+        and identical(spread, F32(own.spread * step_time))
+    }
+  }
 }
 
 fn has_outer_wall(plan: Plan) -> Bool {

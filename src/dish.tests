@@ -25,6 +25,12 @@ test "each room follows its own chemistry" {
   expect coral.cells.any(amount => amount > 0.2)
 }
 
+test "a wall offers the food of the zone that it's beside" {
+  amounts = sow(two_rooms(41), [maze, Chemistry { ..maze, wall_food: 0.25 }], 1)
+  food_at_row_9 = amounts[2 * 9 * 41..]
+  expect food_at_row_9[0] == 1.0 and food_at_row_9[40] == 0.25
+}
+
 test "the amounts stay between 0 and 1 at the greatest spread" {
   coral = grow(two_rooms(25), [maze, Chemistry { ..maze, spread: max_spread }], 1)
   expect coral.cells.all(amount => 0.0 <= amount <= 1.0)
@@ -36,14 +42,14 @@ test "a seed always grows the same coral, and another seed doesn't" {
   expect grow(two_rooms(41), [maze, maze], 2) != first
 }
 
-test "a step over several bands matches the model's equations" {
+test "a step over several bands matches the model's equations, at each cell's own rates" {
   size = 150
   var rng = random.new(5)
   amounts = List.filled_by(2 * size * size, _ => F32(rng.float()))
   rates = Rates {
-    feed: List.filled(size * size, F32(0.02)),
-    loss: List.filled(size * size, F32(0.05)),
-    spread: List.filled(size * size, F32(0.9)),
+    feed: List.filled_by(size * size, _ => F32(0.04 * rng.float())),
+    loss: List.filled_by(size * size, _ => F32(0.1 * rng.float())),
+    spread: List.filled_by(size * size, _ => F32(rng.float())),
   }
 
   var next = copy amounts
@@ -62,9 +68,11 @@ test "a step over several bands matches the model's equations" {
 
       (food_at, coral_at) = (2 * y * size + x, (2 * y + 1) * size + x)
       (food, coral) = (F64(amounts[food_at]), F64(amounts[coral_at]))
+      at = y * size + x
+      (feed, loss, spread) = (F64(rates.feed[at]), F64(rates.loss[at]), F64(rates.spread[at]))
       eaten = 0.5 * food * coral * coral
-      expect (food + 0.9 * flow[0] - eaten + 0.02 * (1.0 - food) - next[food_at]).abs() < 1e-5
-      expect (coral + 0.45 * flow[1] + eaten - 0.05 * coral - next[coral_at]).abs() < 1e-5
+      expect (food + spread * flow[0] - eaten + feed * (1.0 - food) - next[food_at]).abs() < 1e-5
+      expect (coral + spread / 2.0 * flow[1] + eaten - loss * coral - next[coral_at]).abs() < 1e-5
     }
   }
 }
