@@ -12,8 +12,15 @@ pub data Zone { line: Int, wish: Look?, area: Shape? }
 
 // The line and the wish of each zone that isn't bare. Other modules number zones in this order.
 pub fn Design.wishes(self) -> List<(Int, Look)> {
+  claim result.size == growing_count(@zones)
+  claim every i, zone in @zones {
+    if zone.wish is some(wish) { result[growing_count(@zones[..i])] == (zone.line, wish) }
+  }
+
   @zones.filter_map(zone => zone.wish.map(wish => (zone.line, wish)))
 }
+
+pub spec fn growing_count(zones: [Zone]) -> Int { zones.count(zone => zone.wish is not none) }
 
 // `line` is none if the mistake is in the design as a whole.
 pub data Mistake { line: Int?, message: Text }

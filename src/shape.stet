@@ -81,23 +81,32 @@ fn Frame.locate(self, point: Point) -> Point {
 // The first of `count` squares whose center is at `position` or beyond, or else `count`.
 fn first_from(position: F64, count: Size) -> Int { position.ceil().to_int_clamped(0, count) }
 
-// Changes each square whose center is inside the shape.
-pub fn Shape.paint<T>(self, frame: Frame, edit grid: Grid<T>, change: fn(edit T)) {
-  var crossings = List.filled(grid.height, List<F64>())
+// Squares that are side by side, by their positions in a grid's cells. `end` is past the last one.
+pub data Span { start: Size, end: Size }
+
+// Returns the squares whose centers are inside the shape.
+pub fn Shape.spans(self, frame: Frame, width: Size, height: Size) -> List<Span> {
+  var crossings = List.filled(height, List<F64>())
   @each_edge((from, to) => {
     (a, b) = (frame.locate(from), frame.locate(to))
-    for y in first_from(min(a.y, b.y), grid.height)..first_from(max(a.y, b.y), grid.height) {
+    for y in first_from(min(a.y, b.y), height)..first_from(max(a.y, b.y), height) {
       crossings[y].push(x_at(a, b, F64(y)))
     }
   })
 
+  var spans = List<Span>()
   for y, row in crossings {
-    for span in row.sorted_by(x => x).chunks(2) {
-      for x in first_from(span[0], grid.width)..first_from(span[1], grid.width) {
-        change(edit grid.cells[y * grid.width + x])
-      }
+    for ends in row.sorted_by(x => x).chunks(2) {
+      (left, right) = (first_from(ends[0], width), first_from(ends[1], width))
+      spans.push(Span { start: y * width + left, end: y * width + right })
     }
   }
+
+  spans
+}
+
+pub spec fn covers(spans: [Span], square: Int) -> Bool {
+  any span in spans { span.start <= square < span.end }
 }
 
 // Changes each square whose center is less than `reach` squares from the shape's edge, both across

@@ -5,7 +5,10 @@ const millimeters = Frame { origin: vec2(0.0, 0.0), pitch: 1.0 }
 
 fn painted(shape: Shape, side: Size) -> Grid<Bool> {
   var grid = Grid.filled(side, side, false)
-  shape.paint(millimeters, edit grid, (edit square) => { square = true })
+  for span in shape.spans(millimeters, side, side) {
+    for square in span.start..span.end { grid.cells[square] = true }
+  }
+
   grid
 }
 

@@ -1,16 +1,18 @@
 // Lays a design out on two grids: coarse cells for the chemicals, and fine pixels for the pictures.
 import math { pi }
 import vectors { vec2 }
-import ./design { Design, Mistake }
+import ./design { Design, Mistake, Zone, growing_count }
 import ./dish
 import ./grid { Grid }
-import ./shape { Frame }
+import ./shape { Frame, Point, Span, covers }
 import ./trials { Microns }
 
 // A zone's number is its position in the design's `wishes`.
 pub type Place = outside | bare | zone(u32)
 
 pub data Sheet {
+  // The top left corner of both grids.
+  origin: Point,
   cell: Microns,
   plan: dish.Plan,
   pixel: Microns,
@@ -36,6 +38,21 @@ pub fn Place.zone_number(self) -> u32? {
 }
 
 pub fn lay_out(design: Design) -> Sheet {
+  // Both grids are painted from the same design and corner. Pixels may then be given up as outside.
+  claim if succeeds {
+    frame = Frame { origin: result.origin, pitch: millimeters(result.pixel) }
+    painted = paint(design, frame, result.places.width, result.places.height)
+    every i, place in result.places.cells { place is :outside or place == painted.cells[i] }
+  }
+
+  claim if succeeds {
+    frame = Frame { origin: result.origin, pitch: millimeters(result.cell) }
+    painted = paint(design, frame, result.plan.width, result.plan.height)
+    every i, zone in result.plan.cells {
+      if painted.cells[i] is :zone(number) { zone == number } else { zone is none }
+    }
+  }
+
   cell = design.narrowest_ridge / cells_per_ridge
   pixel = min(design.narrowest_ridge / pixels_per_ridge, coarsest_pixel)
 
@@ -63,7 +80,14 @@ pub fn lay_out(design: Design) -> Sheet {
 
   cell_frame = Frame { origin, pitch: millimeters(cell) }
   cells = paint(design, cell_frame, squares_across(size.x, cell), squares_across(size.y, cell))
-  Sheet { cell, plan: cells.map(place => place.zone_number()), pixel, places, smallest_patch }
+  Sheet {
+    origin,
+    cell,
+    plan: cells.map(place => place.zone_number()),
+    pixel,
+    places,
+    smallest_patch,
+  }
 }
 
 pub fn millimeters(length: Microns) -> F64 { F64(length) / 1000.0 }
@@ -81,15 +105,67 @@ fn smallest_patch(speck: Microns, pixel: Microns) -> Size {
 }
 
 fn paint(design: Design, frame: Frame, width: Size, height: Size) -> Grid<Place> {
-  var places = Grid.filled(width, height, Place.outside), next_number: u32 = 0
-  design.outline.paint(frame, edit places, (edit place) => { place = :bare })
-  for zone in design.zones {
-    mark: Place = if zone.wish is none { :bare } else { :zone(next_number) }
-    next_number += u32(Int(zone.wish is not none))
-    (zone.area else design.outline).paint(frame, edit places, (edit place) => {
-      if place is not :outside { place = mark }
-    })
+  // A square is outside unless the outline covers it. If it does, the top zone there decides.
+  claim result.width == width and result.height == height
+  claim every square, place in result.cells {
+    areas = design.zones.map(zone => (zone.area else design.outline).spans(frame, width, height))
+    if covers(design.outline.spans(frame, width, height), square) {
+      is_top_place(place, design.zones, areas, square)
+    } else {
+      place is :outside
+    }
   }
 
-  places
+  inside = design.outline.spans(frame, width, height)
+  areas = design.zones.map(zone => (zone.area else design.outline).spans(frame, width, height))
+  var places = List.filled(width * height, Place.outside), next_number: u32 = 0
+  mark(edit places, inside, :bare, spared: none)
+  for done, zone in design.zones {
+    invariant next_number == growing_count(design.zones[..done])
+    invariant every square, place in places {
+      if covers(inside, square) {
+        place is not :outside and is_top_place(place, design.zones, areas[..done], square)
+      } else {
+        place is :outside
+      }
+    }
+
+    place: Place = if zone.wish is none { :bare } else { :zone(next_number) }
+    next_number += u32(Int(zone.wish is not none))
+    mark(edit places, areas[done], place, spared: :outside)
+  }
+
+  Grid { width, height, cells: places }
+}
+
+// Whether `place` stands for the last zone whose area covers the square, or is bare if none does.
+spec fn is_top_place(place: Place, zones: [Zone], areas: [List<Span>], square: Int) -> Bool {
+  area = areas.last() else return place is :bare
+  top = areas.size - 1
+  if not covers(area, square) { return is_top_place(place, zones, areas[..top], square) }
+  if zones.get(top)?.wish is none { return place is :bare }
+
+  place is :zone(number) and number == growing_count(zones[..top])
+}
+
+// Puts `place` on each square of the spans, except where it would replace `spared`.
+fn mark(edit places: [Place], spans: [Span], place: Place, spared: Place?) {
+  claim every square, was in old places {
+    places[square] == if covers(spans, square) and was != spared { place } else { was }
+  }
+
+  for done, span in spans {
+    invariant every square, was in old places {
+      places[square] == if covers(spans[..done], square) and was != spared { place } else { was }
+    }
+
+    for at in span.start..span.end {
+      invariant every square, was in old places {
+        is_done = covers(spans[..done], square) or span.start <= square < at
+        places[square] == if is_done and was != spared { place } else { was }
+      }
+
+      if places[at] != spared { places[at] = place }
+    }
+  }
 }

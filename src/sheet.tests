@@ -82,6 +82,7 @@ fn expect_true_to_figures(outline: Figure, layers: [Layer]) {
     return
   }
 
+  expect sheet.origin == origin
   for i, place in sheet.places.cells {
     (x, y) = (i % sheet.places.width, i / sheet.places.width)
     center = origin + vec2(F64(x) + 0.5, F64(y) + 0.5).scale(0.2)

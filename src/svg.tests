@@ -19,9 +19,9 @@ test "filling the loops gives the picture back" (cells: [Bool; 42]) {
   var filled = Grid.filled(7, 6, false)
   each_loop(ridges, corners => {
     outline = shape.polygon(corners.map(((x, y)) => vec2(F64(x), F64(y))))
-    outline.paint(Frame { origin: vec2(0.0, 0.0), pitch: 2.0 }, edit filled, (edit square) => {
-      square = not square
-    })
+    for span in outline.spans(Frame { origin: vec2(0.0, 0.0), pitch: 2.0 }, 7, 6) {
+      for square in span.start..span.end { filled.cells[square] = not filled.cells[square] }
+    }
   })
 
   expect filled == ridges
