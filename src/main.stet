@@ -5,11 +5,13 @@ import cli
 import io
 import system
 import ./design { Mistake }
+import ./patches
 import ./piece
 import ./ppm
 import ./preview
 import ./report
 import ./sheet
+import ./stencil
 import ./svg
 
 // Grows coral mazes and spots inside an outline, with ridges of the width that you ask for.
@@ -26,7 +28,54 @@ data Failure { exit_code: u8, message: Text }
 
 const picture_names = ["stencil.ppm", "stencil.svg", "preview.ppm"]
 
+// There's no other way to save than the one that the claims below are about.
+claim never uses files except [files.read, io.make_folders, io.is_same_file, io.save]
+
+// One piece is made, from nothing but the design's text and the seed.
+claim before piece.make(wanted, laid_out, seed) {
+  piece.make never called
+    and (any io.read_text(_, _) returned text { identical(wanted, design.parse(text)) })
+    and identical(laid_out, sheet.lay_out(wanted))
+    and (any cli.read<Options>(_, _, _, _, _) returned options { seed == options.seed })
+}
+
+// Nothing is saved unless that piece's stencil has both colors, keeps to its zones and has no
+// specks.
+claim before io.save(_, _, _) {
+  any piece.make(_, laid_out, _) returned made {
+    ridges = made.stencil.ridges
+    ridges.cells.has(true)
+      and ridges.cells.has(false)
+      and ridges.width == laid_out.places.width
+      and stencil.keeps_to_zones(ridges.cells, laid_out.places.cells)
+      and patches.has_no_specks(ridges, laid_out.smallest_patch)
+  }
+}
+
+// The three files are drawn from that same stencil, one by each writer. Their names are only
+// tested.
+claim before io.save(_, bytes, _) {
+  any piece.make(wanted, laid_out, _) returned made {
+    (ridges, pixel) = (made.stencil.ridges, laid_out.pixel)
+    if io.save.calls.size == 0 {
+      ridges.cells.has(true) and ridges.cells.has(false) and bytes == ppm.black_and_white(ridges)
+    } else if io.save.calls.size == 1 {
+      bytes == svg.stencil(ridges, pixel).bytes
+    } else {
+      pixel > 0 and bytes == preview.draw(ridges, laid_out.places, wanted.narrowest_ridge / pixel)
+    }
+  }
+}
+
 fn run(options: Options) {
+  // A run that succeeds has saved three files, and printed the report on that piece and no more.
+  claim if succeeds { io.save.calls.size == 3 and io.save never failed }
+  claim if succeeds {
+    any piece.make(wanted, laid_out, _) returned made {
+      io.printed() == report.whole(made, laid_out.pixel, wanted.speck, options.trials).bytes
+    }
+  }
+
   (source, folder) = (options.design.path(), options.out.path())
   text = io.read_text(source) catch e { fail Failure { exit_code: 2, message: "{e}" } }
   wanted = design.parse(text)
@@ -50,8 +99,7 @@ fn run(options: Options) {
     io.save("{folder}/preview.ppm", preview.draw(ridges, laid_out.places, ridge_pixels))
   }
 
-  for zone in made.zones { io.write_stdout(report.zone(zone, options.trials)) }
-  io.write_stdout(report.stencil(made.stencil, laid_out.pixel, wanted.speck))
+  io.write_stdout(report.whole(made, laid_out.pixel, wanted.speck, options.trials))
   if not has_two_colors {
     message =
       "the stencil would be blank, so nothing was saved: try larger zones or a smaller speck"

@@ -3,6 +3,7 @@ import ./design { Design }
 import ./develop
 import ./dish
 import ./gauge
+import ./patches
 import ./sheet { Place, Sheet }
 import ./stencil { Stencil }
 import ./trials { Choice, Look, Microns }
@@ -31,6 +32,11 @@ pub fn make(design: Design, sheet: Sheet, seed: Int) -> Piece {
     ridges = develop.ridges(coral, sheet.places.width, sheet.places.height, scale)
     identical(result.stencil, stencil.cut(ridges, sheet.places, sheet.smallest_patch))
   }
+
+  // It lies square on the sheet, keeps to the zones and has no specks.
+  claim result.stencil.ridges.width == sheet.places.width
+  claim stencil.keeps_to_zones(result.stencil.ridges.cells, sheet.places.cells)
+  claim patches.has_no_specks(result.stencil.ridges, sheet.smallest_patch)
 
   // Each zone's width is measured on its own part of the finished stencil, hit or miss.
   claim every number, zone in result.zones {

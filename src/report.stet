@@ -1,5 +1,5 @@
 // Tells the artist what each zone asked for, and what it got.
-import ./piece { GrownZone }
+import ./piece { GrownZone, Piece }
 import ./sheet { millimeters }
 import ./stencil { Stencil }
 import ./trials { Microns, Trial }
@@ -7,7 +7,24 @@ import ./trials { Microns, Trial }
 // A width that's further than this from the wish is called a miss.
 const tolerance_percent = 10
 
-pub fn zone(grown: GrownZone, lists_trials: Bool) -> Text {
+pub fn whole(made: Piece, pixel: Microns, speck: Microns, lists_trials: Bool) -> Text {
+  // It starts with every zone, in order.
+  claim result.bytes.starts_with(made.zones.flat_map(grown => zone(grown, lists_trials).bytes))
+
+  var text = ""
+  for grown in made.zones { text.add(zone(grown, lists_trials)) }
+  text + stencil(made.stencil, pixel, speck)
+}
+
+fn zone(grown: GrownZone, lists_trials: Bool) -> Text {
+  // A width that was measured is told, however far it is from the wish.
+  claim if grown.is_visible and grown.measured is some(measured) {
+    wish = grown.choice.wish
+    result.starts_with(
+      "line {grown.line}, {wish.pattern.name}: asked for {length(wish.width)}, measured {length(measured)}"
+    )
+  }
+
   choice = grown.choice
   var text = "line {grown.line}, {choice.wish.pattern.name}: "
   text.add("asked for {length(choice.wish.width)}, {outcome(grown)}\n")
@@ -21,7 +38,7 @@ pub fn zone(grown: GrownZone, lists_trials: Bool) -> Text {
   text
 }
 
-pub fn stencil(cut: Stencil, pixel: Microns, speck: Microns) -> Text {
+fn stencil(cut: Stencil, pixel: Microns, speck: Microns) -> Text {
   (width, height) = (cut.ridges.width, cut.ridges.height)
   "stencil: {length(width * pixel)} by {length(height * pixel)}, or {width} by {height} pixels\n"
     + "  cleaned away {cut.specks.with_noun("speck", "specks")} under {length(speck)}\n"

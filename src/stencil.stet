@@ -39,7 +39,7 @@ pub fn cut(take ridges: Grid<Bool>, places: Grid<Place>, smallest_patch: Size) -
   Stencil { ridges, specks }
 }
 
-spec fn keeps_to_zones(ridges: [Bool], places: [Place]) -> Bool {
+pub spec fn keeps_to_zones(ridges: [Bool], places: [Place]) -> Bool {
   ridges.size == places.size and every i in 0..places.size {
     if ridges[i] { places[i] is :zone(_) }
   }
