@@ -1,6 +1,8 @@
 import vectors { vec2 }
 import ./drawing { picture }
 import ./shape { Frame }
+import ./sheet { Place }
+import ./stencil { cut }
 
 test "the file has its true size, and only black and white" {
   expect stencil(picture("..... .###. ....."), 200) == """
@@ -27,15 +29,37 @@ test "filling the loops gives the picture back" (cells: [Bool; 42]) {
   expect filled == ridges
 }
 
+// In pixels. It's negative for a loop around white.
+fn area(corners: [Corner]) -> F64 {
+  var doubled = 0
+  for i, a in corners {
+    b = corners[(i + 1) % corners.size]
+    doubled += a.0 * b.1 - b.0 * a.1
+  }
+
+  F64(doubled) / 8.0
+}
+
 test "a patch loses just half a pixel of its area to the cut corners" {
   (rows, pixels) = each(("#", 1), ("## #.", 3), ("#.# ### .#.", 6))
-  var doubled_area = 0
-  each_loop(picture(rows), corners => {
-    for i, a in corners {
-      b = corners[(i + 1) % corners.size]
-      doubled_area += a.0 * b.1 - b.0 * a.1
-    }
+  var total = 0.0
+  each_loop(picture(rows), corners => { total += area(corners) })
+  expect total == F64(pixels) - 0.5
+}
+
+type PatchSize = Int where 1 <= it <= 12
+
+test "no loop of either color is smaller than the stencil's least patch, less half a pixel" (
+  cells: [Bool; 64],
+  smallest_patch: PatchSize,
+) {
+  // A real stencil has a white margin.
+  places = Grid.filled_by(10, 10, (x, y) => {
+    if 0 < x < 9 and 0 < y < 9 { Place.zone(0) } else { Place.outside }
   })
 
-  expect F64(doubled_area) / 8.0 == F64(pixels) - 0.5
+  grown = Grid.filled_by(10, 10, (x, y) => cells[y % 8 * 8 + x % 8])
+  each_loop(cut(grown, places, smallest_patch).ridges, corners => {
+    expect area(corners).abs() >= F64(smallest_patch) - 0.5
+  })
 }
