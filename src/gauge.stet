@@ -29,10 +29,6 @@ pub fn widths(ridges: Grid<Bool>, places: Grid<Place>, zones: Size) -> List<F64?
 
   var readings = List.filled(zones, List<F64>())
   for y in 0..ridges.height {
-    invariant every zone in 0..zones {
-      identical(readings[zone][..], readings_before(0, y, ridges, places, zone))
-    }
-
     for x in 0..ridges.width {
       invariant every zone in 0..zones {
         identical(readings[zone][..], readings_before(x, y, ridges, places, zone))

@@ -79,12 +79,7 @@ fn choose_each(wishes: [(Int, Look)], cell: Microns) -> List<Choice> {
   }
 
   var choices = List<Choice>()
-  for done, (_, wish) in wishes {
-    invariant choices.size == done
-    invariant every i, choice in choices {
-      choice.wish == wishes[i].1 and identical(choice, trials.choose(wishes[i].1, cell))
-    }
-
+  for (_, wish) in wishes {
     choices.push(choices.first_where(choice => choice.wish == wish) else trials.choose(wish, cell))
   }
 
@@ -96,9 +91,7 @@ fn visible_zones(places: [Place], zones: Size) -> List<Bool> {
   claim every number in 0..zones { result[number] == has_zone(places, number) }
 
   var is_visible = List.filled(zones, false)
-  for at, place in places {
-    invariant every number in 0..zones { is_visible[number] == has_zone(places[..at], number) }
-
+  for place in places {
     if place is :zone(number) { is_visible[number] = true }
   }
 

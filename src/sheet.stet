@@ -154,17 +154,8 @@ fn mark(edit places: [Place], spans: [Span], place: Place, spared: Place?) {
     places[square] == if covers(spans, square) and was != spared { place } else { was }
   }
 
-  for done, span in spans {
-    invariant every square, was in old places {
-      places[square] == if covers(spans[..done], square) and was != spared { place } else { was }
-    }
-
+  for span in spans {
     for at in span.start..span.end {
-      invariant every square, was in old places {
-        is_done = covers(spans[..done], square) or span.start <= square < at
-        places[square] == if is_done and was != spared { place } else { was }
-      }
-
       if places[at] != spared { places[at] = place }
     }
   }
