@@ -17,9 +17,10 @@
 - A zone's width is the mean of the middle half of many caliper readings across its ridges, so single ridges vary around it. It's called a miss if it's more than 10% from the wish.
 - Each wish tries three recipes, and adjusts their spread for up to five rounds, until one is within 1%. Zones with the same wish share their trials, and the seed doesn't change them. Bare zones need no trials, and aren't in the report.
 - A maze grows a ridge along the outline and around bare zones, like a frame. It's about a fifth narrower than the rest, so a thin strip of maze misses. Spots have no frame, and a strip about as narrow as one spot grows none.
-- Ridges run on across the border between two growing zones.
+- Ridges run on across the border between two growing zones, so a spots zone may have a maze's ridge along its edge. A caliper reading counts for the zone that it starts in. A few spots are caught as they divide, and aren't round.
 - A bare zone is kept to the nearest pixel. The outline is never crossed, even by part of one.
+- An arc is drawn within 0.002 mm of the true one, whatever its radius. A curve is 48 straight edges from each point to the next.
 - Pixels that only meet at a corner are separate patches. A black speck is erased and a white one is filled, but a white one that has bare or outside surface in it is widened instead.
-- If the stencil would be all white, the report is printed, nothing is saved, and the exit code is 1. Otherwise, pictures already in the folder are replaced.
+- If the stencil would be all white, the report is printed, nothing is saved, and the exit code is 1. Otherwise, pictures already in the folder are replaced, one at a time, so after exit code 3 it may hold pictures of two pieces.
 - A pixel is a twentieth of the narrowest ridge, and at most 0.2 mm. The pictures have a margin of that ridge's width.
 - A ridge is at least 0.1 mm, and no number in a design is beyond 100,000. So that memory doesn't run out, pictures of over 64 million pixels are refused, which is about 1.2 m square with 3 mm ridges.
