@@ -38,3 +38,28 @@ test "the width is measured after specks are cleaned away, and isn't taken from 
   expect piece.zones[0].choice.trial().grown is not none
   expect piece.zones[0].measured is none and piece.stencil.specks > 0
 }
+
+test "every pane of a lattice grows, though bare bars cut it off from the rest" {
+  set_time_limit(120s)
+  var text = "outline rectangle 0,0 39,39\n{each("maze", "spots")} everywhere ridge 3\n"
+  for bar in [7, 15, 23, 31] {
+    text.add("bare rectangle {bar},0 {bar + 1},39\nbare rectangle 0,{bar} 39,{bar + 1}\n")
+  }
+
+  wanted = design.parse(text)
+  ridges = make(wanted, sheet.lay_out(wanted), 1).stencil.ridges
+
+  // A pixel is 0.15 mm, the margin is 20 of them, and there's a pane every 8 mm.
+  var panes = Set<(Int, Int)>()
+  for at, is_ridge in ridges.cells {
+    (x, y) = (at % ridges.width - 20, at / ridges.width - 20)
+    if is_ridge { panes.add((x * 15 / 800, y * 15 / 800)) }
+  }
+
+  expect panes.size == 25
+}
+
+test "a button that's four spots across isn't left blank" {
+  wanted = design.parse("outline circle 0,0 6\nspots everywhere ridge 3")
+  expect make(wanted, sheet.lay_out(wanted), 1).stencil.ridges.cells.has(true)
+}
