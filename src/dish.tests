@@ -76,3 +76,39 @@ test "a step over several bands matches the model's equations, at each cell's ow
     }
   }
 }
+
+const spots = Chemistry { feed: 0.028, kill: 0.061, spread: 0.45, wall_food: 0.5 }
+
+// In cells. A ridge or a spot is about six across, so a room always has space for one.
+type RoomSide = Int where 17 <= it <= 26
+type WallThickness = Int where 1 <= it <= 3
+type DoorWidth = Int where 0 <= it <= 3
+
+test "every room with space for a ridge grows one, whatever the seed" (
+  side: RoomSide,
+  wall: WallThickness,
+  door: DoorWidth,
+  is_round: Bool,
+  is_maze: Bool,
+  seed: Int,
+) {
+  set_time_limit(120s)
+  pitch = side + wall
+  size = 3 * pitch + wall
+  plan: Plan = Grid.filled_by(size, size, (x, y) => {
+    if min(x, y) < wall or max(x, y) >= size - wall { return none }
+
+    // These are twice the distances from the room's middle.
+    across = (2 * ((x - wall) % pitch) + 1 - side).abs()
+    down = (2 * ((y - wall) % pitch) + 1 - side).abs()
+    reach = if is_round { F64(across).hypot(F64(down)) } else { F64(max(across, down)) }
+    if reach < F64(side) or min(across, down) < door { u32(0) } else { none }
+  })
+
+  coral = grow(plan, [if is_maze { maze } else { spots }], seed)
+  for room in 0..9 {
+    (left, top) = (wall + room % 3 * pitch, wall + room / 3 * pitch)
+    amounts = Grid.filled_by(side, side, (x, y) => coral.at(left + x, top + y))
+    expect amounts.cells.count(amount => amount > 0.2) >= 12
+  }
+}
