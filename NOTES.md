@@ -16,7 +16,8 @@
 ## Other rules
 - A zone's width is the mean of the middle half of many caliper readings across its ridges, so single ridges vary around it. It's called a miss if it's more than 10% from the wish.
 - Each wish tries three recipes, and adjusts their spread for up to five rounds, until one is within 1%. Zones with the same wish share their trials, and the seed doesn't change them. Bare zones need no trials, and aren't in the report.
-- A maze grows a ridge along the outline and around bare zones, like a frame. It's about a fifth narrower than the rest, so a thin strip of maze misses. Spots have no frame, and a strip about as narrow as one spot grows none.
+- A maze grows a ridge along the outline and around bare zones, like a frame. It's about a fifth narrower than the rest, so a thin strip of maze misses. Spots have no frame, and a part that's no more than about two spots across may grow none.
+- A part that's cut off by bare surface or by the outline grows too. If it ends up empty, it gets a new seed in its middle, and the whole piece grows a quarter longer, up to eight times.
 - Ridges run on across the border between two growing zones, so a spots zone may have a maze's ridge along its edge. A caliper reading counts for the zone that it starts in. A few spots are caught as they divide, and aren't round.
 - A bare zone is kept to the nearest pixel. The outline is never crossed, even by part of one.
 - An arc is drawn within 0.002 mm of the true one, whatever its radius. A curve is 48 straight edges from each point to the next.

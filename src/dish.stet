@@ -2,6 +2,7 @@
 // everywhere, and coral eats it to make more coral. Ridges form where the coral is thick.
 import random
 import ./grid { Grid }
+import ./rooms
 
 // The settings of one zone.
 pub data Chemistry {
@@ -19,8 +20,19 @@ pub const max_spread = 12.0
 // Roughly how many cells wide a ridge is when the spread is 1. Trials find the true figure.
 const nominal_width = 7.5
 
+// A seed reaches this many ridge widths from its center.
+const seed_radius = 0.57
+
 // By this time the seeds have met, and the pattern has nearly stopped moving.
 const growing_time = 4000.0
+
+// Rooms that are empty then are sown again, and the dish grows on for this long. Spots in other
+// small rooms can starve meanwhile, so it may take several rounds.
+const regrowing_time = 1000.0
+const max_resowings = 8
+
+// A room is empty if none of its cells has more coral than this.
+const living_coral: F32 = 0.01
 
 // Coral below this is gone. Left to fade, it would reach subnormal floats, which are very slow.
 const trace_of_coral: F32 = 1e-9
@@ -48,7 +60,6 @@ pub fn grow(plan: Plan, chemistries: [Chemistry], seed: Int) -> Grid<F32> {
   }
 
   step_time = longest_step(chemistries)
-  steps = (growing_time / step_time).to_int() else panic("a spread is a finite number")
   rates = Rates {
     feed: rate_per_cell(plan, chemistries, each => each.feed * step_time),
     loss: rate_per_cell(plan, chemistries, each => (each.feed + each.kill) * step_time),
@@ -56,13 +67,28 @@ pub fn grow(plan: Plan, chemistries: [Chemistry], seed: Int) -> Grid<F32> {
   }
 
   var amounts = sow(plan, chemistries, seed)
-  var next = copy amounts
-  for _ in 0..steps {
-    step(amounts, rates, plan.width, F32(step_time), edit next)
-    swap(edit amounts, edit next)
+  advance(edit amounts, rates, plan.width, step_time, growing_time)
+
+  var last_seeds = List<Size>()
+  for _ in 0..max_resowings {
+    var resown = copy amounts
+    seeds = resow(plan, chemistries, edit resown)
+    if seeds == last_seeds { break }  // Any rooms that are left are too small for coral to live in.
+
+    (amounts, last_seeds) = (resown, seeds)
+    advance(edit amounts, rates, plan.width, step_time, regrowing_time)
   }
 
-  Grid.filled_by(plan.width, plan.height, (x, y) => amounts[(2 * y + 1) * plan.width + x])
+  Grid.filled_by(plan.width, plan.height, (x, y) => amounts[coral_index(y * plan.width + x, plan)])
+}
+
+fn advance(edit amounts: List<F32>, rates: Rates, width: Size, step_time: F64, time: F64) {
+  steps = (time / step_time).to_int() else panic("a spread is a finite number")
+  var next = copy amounts
+  for _ in 0..steps {
+    step(amounts, rates, width, F32(step_time), edit next)
+    swap(edit amounts, edit next)
+  }
 }
 
 // A longer step than this would overshoot, and the amounts would blow up.
@@ -121,7 +147,7 @@ fn sow(plan: Plan, chemistries: [Chemistry], seed: Int) -> List<F32> {
       if plan.cells[i] == zone { is_near_a_seed[i] = true }
     })
 
-    plan.each_near(center, 0.57 * width, i => {
+    plan.each_near(center, seed_radius * width, i => {
       if plan.cells[i] is not none { (food[i], coral[i]) = (0.5, F32(0.25 + 0.1 * rng.float())) }
     })
   }
@@ -134,6 +160,38 @@ fn sow(plan: Plan, chemistries: [Chemistry], seed: Int) -> List<F32> {
 
   amounts
 }
+
+// Plants a seed in each room that got none, or whose seeds died. Rooms with floor that's a ridge's
+// width from the walls go first, and then any that are narrower. Returns the seeds' centers.
+fn resow(plan: Plan, chemistries: [Chemistry], edit amounts: [F32]) -> List<Size> {
+  var seeds = List<Size>()
+  widths = chemistries.map(each => each.nominal_width())
+  for clearance in [1.0, 0.0] {
+    middles = rooms.empty_middles(plan, widths.map(width => clearance * width), cell => {
+      amounts[coral_index(cell, plan)] > living_coral
+    })
+
+    // These seeds are smaller than the first ones, which can eat a small room bare and then starve.
+    for middle in middles {
+      width = widths[plan.cells[middle] else panic("a room has no walls in it")]
+      plan.each_near(middle, seed_radius * width, cell => {
+        if plan.cells[cell] is not none { amounts[food_index(cell, plan)] = 0.5 }
+      })
+
+      plan.each_near(middle, 0.7 * seed_radius * width, cell => {
+        if plan.cells[cell] is not none { amounts[coral_index(cell, plan)] = 0.3 }
+      })
+    }
+
+    seeds.extend(middles)
+  }
+
+  seeds
+}
+
+fn food_index(cell: Size, plan: Plan) -> Int { cell + cell / plan.width * plan.width }
+
+fn coral_index(cell: Size, plan: Plan) -> Int { food_index(cell, plan) + plan.width }
 
 fn step(amounts: [F32], rates: Rates, width: Size, step_time: F32, edit next: [F32]) {
   stride = 2 * width

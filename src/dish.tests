@@ -84,15 +84,14 @@ type RoomSide = Int where 17 <= it <= 26
 type WallThickness = Int where 1 <= it <= 3
 type DoorWidth = Int where 0 <= it <= 3
 
-test "every room with space for a ridge grows one, whatever the seed" (
+fn expect_every_room_to_grow(
   side: RoomSide,
   wall: WallThickness,
   door: DoorWidth,
   is_round: Bool,
-  is_maze: Bool,
+  chemistry: Chemistry,
   seed: Int,
 ) {
-  set_time_limit(120s)
   pitch = side + wall
   size = 3 * pitch + wall
   plan: Plan = Grid.filled_by(size, size, (x, y) => {
@@ -105,10 +104,27 @@ test "every room with space for a ridge grows one, whatever the seed" (
     if reach < F64(side) or min(across, down) < door { u32(0) } else { none }
   })
 
-  coral = grow(plan, [if is_maze { maze } else { spots }], seed)
+  coral = grow(plan, [chemistry], seed)
   for room in 0..9 {
     (left, top) = (wall + room % 3 * pitch, wall + room / 3 * pitch)
     amounts = Grid.filled_by(side, side, (x, y) => coral.at(left + x, top + y))
     expect amounts.cells.count(amount => amount > 0.2) >= 12
   }
+}
+
+test "every room with space for a ridge grows one, whatever the seed" (
+  side: RoomSide,
+  wall: WallThickness,
+  door: DoorWidth,
+  is_round: Bool,
+  is_maze: Bool,
+  seed: Int,
+) {
+  set_time_limit(120s)
+  expect_every_room_to_grow(side, wall, door, is_round, if is_maze { maze } else { spots }, seed)
+}
+
+test "a room grows even if its spots take, and starve much later" {
+  (side, seed) = each((23, 0), (24, 11))
+  expect_every_room_to_grow(side, wall: 1, door: 0, is_round: true, chemistry: spots, seed: seed)
 }
