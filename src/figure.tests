@@ -1,5 +1,5 @@
 // The shapes as README.md describes them, for tests to compare with. This shares no code with
-// `shape` or `design`, and its arcs are true ones.
+// `shape` or `design`, and its arcs and curves are true ones.
 import vectors { vec2 }
 
 pub type Point = vectors.Vec2<F64>
@@ -41,6 +41,23 @@ pub fn Figure.depth(self, point: Point) -> F64 {
       depth_in_fan(point - located(center), inner, thickness, from, sweep)
     :polygon(corners) => depth_in_polygon(corners, point)
   }
+}
+
+// The point of a Catmull-Rom loop that's `t` of the way from point number `from` to the next.
+pub fn on_curve(points: [Point], from: Size, t: F64) -> Point {
+  weights = [
+    -t + 2.0 * t * t - t * t * t,
+    2.0 - 5.0 * t * t + 3.0 * t * t * t,
+    t + 4.0 * t * t - 3.0 * t * t * t,
+    t * t * t - t * t,
+  ]
+
+  var point = vec2(0.0, 0.0)
+  for i, weight in weights {
+    point = point + points[(from + i - 1).floor_mod(points.size)].scale(weight / 2.0)
+  }
+
+  point
 }
 
 fn spelled(corner: Corner) -> Text { "{corner.0},{corner.1}" }

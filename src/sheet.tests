@@ -143,3 +143,12 @@ test "bare surface is kept to the nearest pixel, even if its edge is part of a h
     if depth.abs() > 0.002 { expect (sheet.places.at(x, 40) is :bare) == (depth > 0.0) }
   }
 }
+
+test "no pixel of a zone is outside the hollow of a large curve" {
+  points = [vec2(0.0, 0.0), vec2(550.0, 900.0), vec2(1100.0, 0.0), vec2(550.0, 1000.0)]
+  sheet = sheet_of("outline curve 0,0 550,900 1100,0 550,1000\nmaze everywhere ridge 12")
+  for step in 0..1000 {
+    at = (figure.on_curve(points, 1, F64(step) / 1000.0) - sheet.origin).scale(5.0)
+    expect sheet.places.at(at.x.to_int_clamped(0, 9999), at.y.to_int_clamped(0, 9999)) == :outside
+  }
+}
