@@ -96,7 +96,7 @@ fn depth_in_polygon(corners: [Corner], point: Point) -> F64 {
   if is_inside { nearest } else { -nearest }
 }
 
-fn distance_to_edge(a: Point, b: Point, point: Point) -> F64 {
+pub fn distance_to_edge(a: Point, b: Point, point: Point) -> F64 {
   along = if a == b { 0.0 } else { (point - a).dot(b - a) / (b - a).dot(b - a) }
   (a.mix(b, along.clamp(0.0, 1.0)) - point).length()
 }

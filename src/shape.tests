@@ -1,5 +1,6 @@
 import math { pi }
 import ./drawing { picture }
+import ./figure
 
 const millimeters = Frame { origin: vec2(0.0, 0.0), pitch: 1.0 }
 
@@ -67,4 +68,31 @@ test "a square that's painted and isn't on the edge is wholly inside" (
       }
     }
   }
+}
+
+// From a millimeter to ten meters for each of a figure's units.
+type PowerOfTen = Int where 0 <= it <= 4
+
+test "round shapes of any size are drawn within 0.002 mm of the true ones" (
+  corners: figure.Corners,
+  radius: figure.Length,
+  power: PowerOfTen,
+) {
+  unit = F64(10).powi(power)
+  points = corners.map(((x, y)) => vec2(F64(x), F64(y)).scale(unit))
+  (drawn_curve, drawn_circle) = (curve(points), circle(points[0], F64(radius) * unit))
+  for from in 0..points.size {
+    for t in [0.01, 0.137, 0.49, 0.781, 0.99] {
+      expect distance_to(drawn_curve, figure.on_curve(points, from, t)) <= 0.002
+
+      ray = vec2((F64(from) + t).cos(), (F64(from) + t).sin())
+      expect distance_to(drawn_circle, points[0] + ray.scale(F64(radius) * unit)) <= 0.002
+    }
+  }
+}
+
+fn distance_to(shape: Shape, point: Point) -> F64 {
+  var nearest = F64.infinity()
+  shape.each_edge((a, b) => { nearest = min(nearest, figure.distance_to_edge(a, b, point)) })
+  nearest
 }
