@@ -20,7 +20,7 @@
 - A part that's cut off by bare surface or by the outline grows too. If it ends up empty, it gets a new seed in its middle, and the whole piece grows a quarter longer, up to eight times.
 - Ridges run on across the border between two growing zones, so a spots zone may have a maze's ridge along its edge. A caliper reading counts for the zone that it starts in. A few spots are caught as they divide, and aren't round.
 - A bare zone is kept to the nearest pixel. The outline is never crossed, even by part of one.
-- An arc is drawn within 0.002 mm of the true one, whatever its radius. A curve is 48 straight edges from each point to the next.
+- An arc or a curve is drawn within 0.002 mm of the true one, whatever its size. Where a polygon or a curve crosses itself, a part that it goes around twice is outside it.
 - Pixels that only meet at a corner are separate patches. A black speck is erased and a white one is filled, but a white one that has bare or outside surface in it is widened instead.
 - If the stencil would be all white, the report is printed, nothing is saved, and the exit code is 1. Otherwise, pictures already in the folder are replaced, one at a time, so after exit code 3 it may hold pictures of two pieces.
 - A pixel is a twentieth of the narrowest ridge, and at most 0.2 mm. The pictures have a margin of that ridge's width.

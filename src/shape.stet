@@ -10,12 +10,12 @@ pub type Shape { loops: List<List<Point>> }
 // A grid laid over the page: its top left corner, and the side of one of its squares.
 pub data Frame { origin: Point, pitch: F64 }
 
-// An arc has at least this many edges, and more if it takes more to stay within `arc_tolerance`
-// millimeters of the true one. That's under half of the finest pixel.
+// An arc, or a curve from one point to the next, has at least this many edges, and more if it takes
+// more to stay within `tolerance` millimeters of the true one. That's under half of the finest
+// pixel.
 const least_edges_per_arc = 720
-const arc_tolerance = 0.002
-
-const edges_per_curve_span = 48
+const least_edges_per_curve_span = 48
+const tolerance = 0.002
 
 pub fn polygon(corners: [Point]) -> Shape { Shape { loops: [copy corners] } }
 
@@ -39,8 +39,16 @@ pub fn curve(points: [Point]) -> Shape {
     [before, from, to, after] =
       [-1, 0, 1, 2].map(k => points[(i + k).floor_mod(points.size)]) else panic("there are four")
     (leaving, arriving) = ((to - before).scale(0.5), (after - from).scale(0.5))
-    for step in 0..edges_per_curve_span {
-      t = F64(step) / F64(edges_per_curve_span)
+
+    // A cubic's second derivative is greatest at one of its ends.
+    at_start = (to - from).scale(6.0) - leaving.scale(4.0) - arriving.scale(2.0)
+    at_end = (from - to).scale(6.0) + leaving.scale(2.0) + arriving.scale(4.0)
+    needed = edges_needed(max(at_start.length(), at_end.length()))
+
+    // An even number puts a corner on the very top of a symmetric bulge.
+    edges = max(needed.round_up(2), least_edges_per_curve_span)
+    for step in 0..edges {
+      t = F64(step) / F64(edges)
       bend = leaving.scale(1.0 - t) - arriving.scale(t)
       corners.push(from.mix(to, t * t * (3.0 - 2.0 * t)) + bend.scale(t * (1.0 - t)))
     }
@@ -51,13 +59,17 @@ pub fn curve(points: [Point]) -> Shape {
 
 // Angles are in degrees, clockwise from straight up.
 fn arc(center: Point, radius: F64, from: F64, to: F64) -> List<Point> {
-  // An edge that spans `a` radians is at most radius * a * a / 8 from the arc.
-  needed = (to - from).abs().to_radians() * (radius / (8.0 * arc_tolerance)).sqrt()
-  edges = max(needed.ceil().to_int() else panic("a radius is in range"), least_edges_per_arc)
+  edges = max(edges_needed(radius * (to - from).to_radians().powi(2)), least_edges_per_arc)
   List.filled_by(edges + 1, i => {
     angle = (from + (to - from) * F64(i) / F64(edges)).to_radians()
     center + vec2(angle.sin(), -angle.cos()).scale(radius)
   })
+}
+
+// For a path that's traced as t goes from 0 to 1, and whose second derivative is never longer than
+// `swerve`. With n equal steps of t, no edge is further than swerve / (8 * n * n) from it.
+fn edges_needed(swerve: F64) -> Int {
+  (swerve / (8.0 * tolerance)).sqrt().ceil().to_int() else panic("a design's numbers are in range")
 }
 
 // Returns the top left and bottom right corners of the box around the shape.
