@@ -57,3 +57,7 @@ test "a damaged design is read or refused, and never panics" (position: u8, new_
   at = Int(position) % text.size
   _ = mistake_in("{text[..at]}{new_text}{text[at + 1..]}")
 }
+
+test "a fan may go all the way around from an angle with decimals" {
+  expect mistake_in("outline fan 0,0 10 30 -127.98 232.02\nmaze everywhere ridge 3") == "none"
+}
