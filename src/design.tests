@@ -61,3 +61,14 @@ test "a damaged design is read or refused, and never panics" (position: u8, new_
 test "a fan may go all the way around from an angle with decimals" {
   expect mistake_in("outline fan 0,0 10 30 -127.98 232.02\nmaze everywhere ridge 3") == "none"
 }
+
+test "from any start, a fan may sweep from nothing to a full turn, and no further" {
+  for start in -36_000..=36_000 by 7 {
+    for sweep in [-1, 0, 36_000, 36_001] {
+      (from, to) = ((F64(start) / 100.0).to_fixed(2), (F64(start + sweep) / 100.0).to_fixed(2))
+      var is_accepted = true
+      _ = read_angles(from, to) catch _ { is_accepted = false }
+      expect (from, to, is_accepted) == (from, to, 0 <= sweep <= 36_000)
+    }
+  }
+}
