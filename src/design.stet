@@ -32,6 +32,9 @@ data BadLine { message: Text }
 const max_millimeters = 100_000.0
 const min_ridge_millimeters = 0.1
 
+// In degrees, with room for the rounding of two decimals that are exactly 360 apart.
+const full_turn = 360.0 + 1e-9
+
 // What the lines have said so far. A zone's width waits for the `ridge` line, which may come later.
 data Draft {
   outline: Shape? = none,
@@ -146,7 +149,9 @@ fn read_radii(inner: Str, outer: Str) -> (F64, F64) {
 
 fn read_angles(from: Str, to: Str) -> (F64, F64) {
   start = read_number(from, -360.0, 360.0)
-  (start, read_number(to, start, start + 360.0))
+  if to.to_float() is some(end) and 0.0 <= end - start <= full_turn { return (start, end) }
+
+  fail BadLine { message: "expected an angle of {start}, or up to 360 more, not `{to}`" }
 }
 
 fn read_point(word: Str) -> Point {

@@ -43,7 +43,8 @@ test "each mistake is explained" {
   expect mistake_in("maze curve 0,0 1,1") == "1: expected `curve X,Y X,Y X,Y ...`"
   expect mistake_in("maze circle 5 5") == "1: expected a point such as `10,20`, not `5`"
   expect mistake_in("maze ring 0,0 9 4") == "1: the inner radius has to be the smaller one"
-  expect mistake_in("maze fan 0,0 4 9 90 30") == "1: expected a number from 90 to 450, not `30`"
+  expect mistake_in("maze fan 0,0 4 9 90 30")
+    == "1: expected an angle of 90, or up to 360 more, not `30`"
   expect mistake_in("bare everywhere ridge 2") == "1: bare surface has no ridge width"
 }
 
