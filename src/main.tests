@@ -1,5 +1,5 @@
 // These tests run the real main on a simulated machine.
-import server/scenarios { CommandResult, read_file_bytes, run_command, write_file }
+import server/scenarios { CommandResult, main_host, read_file_bytes, run_command, write_file }
 
 const coaster = "outline circle 0,0 15\nmaze everywhere ridge 3\n"
 
@@ -56,4 +56,14 @@ test "a picture never replaces the design" with scenarios {
 
 test "a folder that can't be made exits with 3" with scenarios {
   with_tool(() => { expect run_command("coaster --out coaster").exit_code == 3 })
+}
+
+test "a disk with no room for the preview keeps all three old pictures" with scenarios {
+  set_time_limit(120s)
+  with_tool(() => {
+    for name in picture_names { write_file("made/{name}", "old") }
+    main_host().edit_disk((edit disk) => { disk.free_bytes = 250_000 })
+    expect run_command("coaster --out made").exit_code == 3
+    for name in picture_names { expect read_file_bytes("made/{name}")?.size == 3 }
+  })
 }
