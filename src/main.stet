@@ -1,11 +1,12 @@
 // coral DESIGN --out FOLDER
 //
-// Reads a design, grows it, saves the pictures and prints a report. Only this module uses files.
+// Reads a design, grows it, saves the pictures and prints a report.
 import cli
 import io
 import system
 import ./design { Mistake }
 import ./patches
+import ./pictures
 import ./piece
 import ./ppm
 import ./preview
@@ -25,8 +26,6 @@ data Options {
 Options is cli.Cli { design as "DESIGN", out as "-o --out FOLDER" }
 
 data Failure { exit_code: u8, message: Text }
-
-const picture_names = ["stencil.ppm", "stencil.svg", "preview.ppm"]
 
 // There's no other way to save than the one that the claims below are about.
 claim never uses files except [files.read, io.make_folders, io.is_same_file, io.save]
@@ -83,7 +82,7 @@ fn run(options: Options) {
 
   // Growing takes a while, so find out first if there's nowhere to save.
   io.make_folders(folder)
-  for name in picture_names {
+  for name in pictures.names {
     if io.is_same_file(source, "{folder}/{name}") {
       fail Failure { exit_code: 2, message: "{name} would replace the design" }
     }
@@ -93,10 +92,9 @@ fn run(options: Options) {
   ridges = made.stencil.ridges
   has_two_colors = ridges.cells.has(true) and ridges.cells.has(false)
   if has_two_colors {
-    io.save("{folder}/stencil.ppm", ppm.black_and_white(ridges))
-    io.save("{folder}/stencil.svg", svg.stencil(ridges, laid_out.pixel))
-    ridge_pixels = wanted.narrowest_ridge / laid_out.pixel
-    io.save("{folder}/preview.ppm", preview.draw(ridges, laid_out.places, ridge_pixels))
+    // The preview takes the most memory to draw, so it goes first.
+    shaded = preview.draw(ridges, laid_out.places, wanted.narrowest_ridge / laid_out.pixel)
+    pictures.save(folder, ppm.black_and_white(ridges), svg.stencil(ridges, laid_out.pixel), shaded)
   }
 
   io.write_stdout(report.whole(made, laid_out.pixel, wanted.speck, options.trials))

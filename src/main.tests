@@ -14,7 +14,7 @@ test "it saves the pictures and reports the width" with scenarios {
     expect result.exit_code == 0 and result.stderr == ""
     expect result.stdout.starts_with("line 2, maze: asked for 3.00 mm, measured ")
     expect result.stdout.contains("stencil: 36.00 mm by 36.00 mm, or 240 by 240 pixels\n")
-    for name in picture_names { expect read_file_bytes("made/{name}") is not none }
+    for name in pictures.names { expect read_file_bytes("made/{name}") is not none }
   })
 }
 
@@ -34,7 +34,7 @@ test "a stencil with only one color isn't saved, but its zones are still reporte
     result = run_command("tiny --out made")
     expect result.exit_code == 1 and result.stderr.contains("the stencil would be blank")
     expect result.stdout.starts_with("line 2, maze: asked for 3.00 mm, missed: no ridges")
-    for name in picture_names { expect read_file_bytes("made/{name}") is none }
+    for name in pictures.names { expect read_file_bytes("made/{name}") is none }
   })
 }
 
@@ -61,9 +61,9 @@ test "a folder that can't be made exits with 3" with scenarios {
 test "a disk with no room for the preview keeps all three old pictures" with scenarios {
   set_time_limit(120s)
   with_tool(() => {
-    for name in picture_names { write_file("made/{name}", "old") }
+    for name in pictures.names { write_file("made/{name}", "old") }
     main_host().edit_disk((edit disk) => { disk.free_bytes = 250_000 })
     expect run_command("coaster --out made").exit_code == 3
-    for name in picture_names { expect read_file_bytes("made/{name}")?.size == 3 }
+    for name in pictures.names { expect read_file_bytes("made/{name}")?.size == 3 }
   })
 }
