@@ -12,6 +12,7 @@
 4. Each zone is grown with the settings of the trial that came closest to my wish.
 5. The width that I'm told is the one measured on my stencil, and I'm told it even when it misses.
 6. The same design and seed always give me the same pictures.
+7. The pictures in my folder are all of one piece, even after a run that failed.
 
 ## Other rules
 - A zone's width is the mean of the middle half of many caliper readings across its ridges, so single ridges vary around it. It's called a miss if it's more than 10% from the wish.
@@ -22,6 +23,7 @@
 - A bare zone is kept to the nearest pixel. The outline is never crossed, even by part of one.
 - An arc or a curve is drawn within 0.002 mm of the true one, whatever its size. Where a polygon or a curve crosses itself, a part that it goes around twice is outside it.
 - Pixels that only meet at a corner are separate patches. A black speck is erased and a white one is filled, but a white one that has bare or outside surface in it is widened instead.
-- If the stencil would be all white, the report is printed, nothing is saved, and the exit code is 1. Otherwise, pictures already in the folder are replaced, one at a time, so after exit code 3 it may hold pictures of two pieces.
+- If the stencil would be all white, the report is printed, nothing is saved, and the exit code is 1. Any older pictures stay.
+- Old pictures are only replaced once all three new ones have been written, so a full disk or a write-protected picture leaves them as they were. A kill or a failure just then may leave fewer than three, and hidden `.NAME.new` files, which the next save clears away. Runs that save to one folder take turns, if its disk has locks.
 - A pixel is a twentieth of the narrowest ridge, and at most 0.2 mm. The pictures have a margin of that ridge's width.
 - A ridge is at least 0.1 mm, and no number in a design is beyond 100,000. So that memory doesn't run out, pictures of over 64 million pixels are refused, which is about 1.2 m square with 3 mm ridges.

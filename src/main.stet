@@ -28,7 +28,17 @@ Options is cli.Cli { design as "DESIGN", out as "-o --out FOLDER" }
 data Failure { exit_code: u8, message: Text }
 
 // There's no other way to save than the one that the claims below are about.
-claim never uses files except [files.read, io.make_folders, io.is_same_file, io.save]
+claim never uses files except [
+  files.read,
+  io.make_folders,
+  io.is_same_file,
+  io.lock,
+  io.exists,
+  io.open_to_write,
+  io.stage,
+  io.remove,
+  io.rename,
+]
 
 // One piece is made, from nothing but the design's text and the seed.
 claim before piece.make(wanted, laid_out, seed) {
@@ -40,7 +50,7 @@ claim before piece.make(wanted, laid_out, seed) {
 
 // Nothing is saved unless that piece's stencil has both colors, keeps to its zones and has no
 // specks.
-claim before io.save(_, _, _) {
+claim before io.stage(_, _, _, _) {
   any piece.make(_, laid_out, _) returned made {
     ridges = made.stencil.ridges
     ridges.cells.has(true)
@@ -53,12 +63,12 @@ claim before io.save(_, _, _) {
 
 // The three files are drawn from that same stencil, one by each writer. Their names are only
 // tested.
-claim before io.save(_, bytes, _) {
+claim before io.stage(_, bytes, _, _) {
   any piece.make(wanted, laid_out, _) returned made {
     (ridges, pixel) = (made.stencil.ridges, laid_out.pixel)
-    if io.save.calls.size == 0 {
+    if io.stage.calls.size == 0 {
       ridges.cells.has(true) and ridges.cells.has(false) and bytes == ppm.black_and_white(ridges)
-    } else if io.save.calls.size == 1 {
+    } else if io.stage.calls.size == 1 {
       bytes == svg.stencil(ridges, pixel).bytes
     } else {
       pixel > 0 and bytes == preview.draw(ridges, laid_out.places, wanted.narrowest_ridge / pixel)
@@ -68,7 +78,8 @@ claim before io.save(_, bytes, _) {
 
 fn run(options: Options) {
   // A run that succeeds has saved three files, and printed the report on that piece and no more.
-  claim if succeeds { io.save.calls.size == 3 and io.save never failed }
+  claim if succeeds { io.stage.calls.size == 3 and io.stage never failed }
+  claim if succeeds { io.rename.calls.size == 3 and io.rename never failed }
   claim if succeeds {
     any piece.make(wanted, laid_out, _) returned made {
       io.printed() == report.whole(made, laid_out.pixel, wanted.speck, options.trials).bytes
@@ -82,7 +93,7 @@ fn run(options: Options) {
 
   // Growing takes a while, so find out first if there's nowhere to save.
   io.make_folders(folder)
-  for name in pictures.names {
+  for name in pictures.replaced_names() {
     if io.is_same_file(source, "{folder}/{name}") {
       fail Failure { exit_code: 2, message: "{name} would replace the design" }
     }

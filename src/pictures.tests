@@ -1,3 +1,4 @@
+import file_details
 import sim
 import system { FakeDisk }
 import tasks
@@ -34,5 +35,28 @@ test "two runs that save at once leave all of one piece" {
     _ = simulate(only: [], () => tasks.all(() => save_piece("one"), () => save_piece("two")))
   })
 
+  expect saved_pictures().size == 3
+}
+
+test "a picture that can't be written stops the save, and the folder stays as it was" {
+  io.make_folders("made")
+  save_piece("old")
+  path: Path = "made/{names[each(0..3)]}"
+  if each(true, false) {
+    file_details.set_metadata(io.open_to_write(path), mode: 0o444)
+  } else {
+    io.remove(path)
+    io.make_folders(path)
+  }
+
+  before = saved_pictures()
+  expect save_piece("new") fails io.Error { .. }
+  expect saved_pictures() == before and io.list_names("made").size == 3
+}
+
+test "a disk that has no locks can still be saved to" {
+  Fs.has_flock = false
+  io.make_folders("made")
+  save_piece("new")
   expect saved_pictures().size == 3
 }
