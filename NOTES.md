@@ -4,6 +4,9 @@
 - **What is "closest"?** The spec doesn't say how to weigh a wrong pattern against a wrong width. Here the pattern comes first: a trial that grew the wished pattern beats any that didn't, and then the nearest width wins. A tie goes to the earlier trial.
 - **How is a speck sized?** Here it's by area: `speck 1.5` rules out any patch, black or white, that's smaller than a dot 1.5 mm across. A thin neck or a sharp tip on a larger patch isn't a speck.
 - **Is a miss a failure?** Here it isn't. The pictures are written, the report says "missed", and the exit code is 0.
+- **Should ridges stop at the border between two zones?** Here they run on, and a reading counts for the zone that it starts in. So a small zone's width is partly its neighbor's: a 24 mm circle of 6 mm spots in a 2 mm maze is reported as about 3.7 mm. And since the report judges only widths, a strip too narrow for spots can pass on the maze ridges that cross it. A bare line along each border would end both, but would break up the pattern.
+- **Should a zone that can't be seen count?** Here one that's covered or off the piece still has its trials, and can be the narrowest ridge, which sets the pixel, the usual speck size and the widest ridge that can grow. So a hidden 0.8 mm zone makes a 4 mm maze miss, and a finer one can get the design refused as too large. It could be ignored, or refused as a mistake.
+- **Should a bare line that's thinner than a pixel show?** Here bare surface is kept to the nearest pixel, so such a line may vanish. It could be widened to whole pixels, as a slit in the outline is.
 
 ## Rules that must always hold
 1. Nothing grows outside my outline, or where I asked for bare surface.
@@ -19,8 +22,9 @@
 - Each wish tries three recipes, and adjusts their spread for up to five rounds, until one is within 1%. Zones with the same wish share their trials, and the seed doesn't change them. Bare zones need no trials, and aren't in the report.
 - A maze grows a ridge along the outline and around bare zones, like a frame. It's about a fifth narrower than the rest, so a thin strip of maze misses. Spots have no frame, and a part that's no more than about two spots across may grow none.
 - A part that's cut off by bare surface or by the outline grows too. If it ends up empty, it gets a new seed in its middle, and the whole piece grows a quarter longer, up to eight times.
-- Ridges run on across the border between two growing zones, so a spots zone may have a maze's ridge along its edge. A caliper reading counts for the zone that it starts in. A few spots are caught as they divide, and aren't round.
-- A bare zone is kept to the nearest pixel. The outline is never crossed, even by part of one.
+- Readings start on a ridge's edge, so a zone small enough to lie wholly on one ridge is reported as having none to measure. One too small to have a pixel is reported as outside or covered.
+- A few spots are caught as they divide, and aren't round.
+- The outline is never crossed, even by part of a pixel. A bare line that's under a sixth of the narrowest ridge may just cut through ridges, and get no frame.
 - An arc or a curve is drawn within 0.002 mm of the true one, whatever its size. Where a polygon or a curve crosses itself, a part that it goes around twice is outside it.
 - Pixels that only meet at a corner are separate patches. A black speck is erased and a white one is filled, but a white one that has bare or outside surface in it is widened instead.
 - If the stencil would be all white, the report is printed, nothing is saved, and the exit code is 1. Any older pictures stay.
