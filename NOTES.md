@@ -1,10 +1,6 @@
 # Notes
 
 ## Open questions
-- **What is "closest"?** The spec doesn't say how to weigh a wrong pattern against a wrong width. Here the pattern comes first: a trial that grew the wished pattern beats any that didn't, and then the nearest width wins. A tie goes to the earlier trial.
-- **How is a speck sized?** Here it's by area: `speck 1.5` rules out any patch, black or white, that's smaller than a dot 1.5 mm across. A thin neck or a sharp tip on a larger patch isn't a speck.
-- **Is a miss a failure?** Here it isn't. The pictures are written, the report says "missed", and the exit code is 0.
-- **Should ridges stop at the border between two zones?** Here they run on, and a reading counts for the zone that it starts in. So a small zone's width is partly its neighbor's: a 24 mm circle of 6 mm spots in a 2 mm maze is reported as about 3.7 mm. And since the report judges only widths, a strip too narrow for spots can pass on the maze ridges that cross it. A bare line along each border would end both, but would break up the pattern.
 - **Should a zone that can't be seen count?** Here one that's covered or off the piece still has its trials, and can be the narrowest ridge, which sets the pixel, the usual speck size and the widest ridge that can grow. So a hidden 0.8 mm zone makes a 4 mm maze miss, and a finer one can get the design refused as too large. It could be ignored, or refused as a mistake.
 - **Should a bare line that's thinner than a pixel show?** Here bare surface is kept to the nearest pixel, so such a line may vanish. It could be widened to whole pixels, as a slit in the outline is.
 
@@ -18,6 +14,10 @@
 7. The pictures in my folder are all of one piece, even after a run that failed.
 
 ## Other rules
+- In choosing the closest trial, pattern comes before width: a trial that grew the wished pattern beats any that didn't, and then the nearest width wins. A tie goes to the earlier trial.
+- A speck is sized by area: `speck 1.5` rules out any patch, black or white, that's smaller than a dot 1.5 mm across. A thin neck or a sharp tip on a larger patch isn't a speck.
+- A miss isn't a failure. The pictures are written, the report says "missed", and the exit code is 0.
+- Ridges run on across the border between two zones, and a reading counts for the zone that it starts in. The report judges only widths, so a strip too narrow for spots can pass on the maze ridges that cross it.
 - A zone's width is the mean of the middle half of many caliper readings across its ridges, so single ridges vary around it. It's called a miss if it's more than 10% from the wish.
 - Each wish tries three recipes, and adjusts their spread for up to five rounds, until one is within 1%. Zones with the same wish share their trials, and the seed doesn't change them. Bare zones need no trials, and aren't in the report.
 - A maze grows a ridge along the outline and around bare zones, like a frame. It's about a fifth narrower than the rest, so a thin strip of maze misses. Spots have no frame, and a part that's no more than about two spots across may grow none.
