@@ -1,7 +1,6 @@
 # Notes
 
 ## Open questions
-- **Should a zone that can't be seen count?** Here one that's covered or off the piece still has its trials, and can be the narrowest ridge, which sets the pixel, the usual speck size and the widest ridge that can grow. So a hidden 0.8 mm zone makes a 4 mm maze miss, and a finer one can get the design refused as too large. It could be ignored, or refused as a mistake.
 - **Should a bare line that's thinner than a pixel show?** Here bare surface is kept to the nearest pixel, so such a line may vanish. It could be widened to whole pixels, as a slit in the outline is.
 
 ## Rules that must always hold
@@ -12,6 +11,7 @@
 5. The width that I'm told is the one measured on my stencil, and I'm told it even when it misses.
 6. The same design and seed always give me the same pictures.
 7. The pictures in my folder are all of one piece, even after a run that failed.
+8. A zone that can't be seen never changes my pictures.
 
 ## Other rules
 - In choosing the closest trial, pattern comes before width: a trial that grew the wished pattern beats any that didn't, and then the nearest width wins. A tie goes to the earlier trial.
@@ -22,12 +22,13 @@
 - Each wish tries three recipes, and adjusts their spread for up to five rounds, until one is within 1%. Zones with the same wish share their trials, and the seed doesn't change them. Bare zones need no trials, and aren't in the report.
 - A maze grows a ridge along the outline and around bare zones, like a frame. It's about a fifth narrower than the rest, so a thin strip of maze misses. Spots have no frame, and a part that's no more than about two spots across may grow none.
 - A part that's cut off by bare surface or by the outline grows too. If it ends up empty, it gets a new seed in its middle, and the whole piece grows a quarter longer, up to eight times.
-- Readings start on a ridge's edge, so a zone small enough to lie wholly on one ridge is reported as having none to measure. One too small to have a pixel is reported as outside or covered.
+- Readings start on a ridge's edge, so a zone small enough to lie wholly on one ridge is reported as having none to measure.
+- A hidden zone covers nothing, but its line must still be free of mistakes. If every zone is hidden, the outline is said to have no room when it's nowhere two and a half pixels thick, going by the widest ridge.
 - A few spots are caught as they divide, and aren't round.
 - The outline is never crossed, even by part of a pixel. A bare line that's under a sixth of the narrowest ridge may just cut through ridges, and get no frame.
 - An arc or a curve is drawn within 0.002 mm of the true one, whatever its size. Where a polygon or a curve crosses itself, a part that it goes around twice is outside it.
 - Pixels that only meet at a corner are separate patches. A black speck is erased and a white one is filled, but a white one that has bare or outside surface in it is widened instead.
 - If the stencil would be all white, the report is printed, nothing is saved, and the exit code is 1. Any older pictures stay.
 - Old pictures are only replaced once all three new ones have been written, so a full disk or a write-protected picture leaves them as they were. A kill or a failure just then may leave fewer than three, and hidden `.NAME.new` files, which the next save clears away. Runs that save to one folder take turns, if its disk has locks.
-- A pixel is a twentieth of the narrowest ridge, and at most 0.2 mm. The pictures have a margin of that ridge's width.
+- A pixel is a twentieth of the narrowest ridge that isn't hidden, and at most 0.2 mm. The pictures have a margin of that ridge's width.
 - A ridge is at least 0.1 mm, and no number in a design is beyond 100,000. So that memory doesn't run out, pictures of over 64 million pixels are refused, which is about 1.2 m square with 3 mm ridges.

@@ -1,11 +1,21 @@
 // Reads a design file. README.md describes the format.
 import vectors { vec2 }
 import ./gauge { Pattern }
+import ./hiding
+import ./sheet
 import ./shape { Point, Shape }
 import ./trials { Look, Microns }
 
 // Later zones lie on top of earlier ones. `speck` is the diameter of the smallest allowed dot.
-pub data Design { outline: Shape, zones: List<Zone>, narrowest_ridge: Microns, speck: Microns }
+// A zone that can't be seen counts toward none of these. All that's kept of it is its line and its
+// wish, in `hidden`, for the report.
+pub data Design {
+  outline: Shape,
+  zones: List<Zone>,
+  narrowest_ridge: Microns,
+  speck: Microns,
+  hidden: List<(Int, Look)>,
+}
 
 // `wish` is none for bare surface, and `area` is none for the whole outline.
 pub data Zone { line: Int, wish: Look?, area: Shape? }
@@ -55,10 +65,26 @@ pub fn parse(text: Str) -> Design {
   }
 
   outline = draft.outline else fail Mistake { line: none, message: "there's no outline" }
-  zones = draft.marks.map(mark => finish_zone(mark, draft.ridge))
+  written = draft.marks.map(mark => finish_zone(mark, draft.ridge))
+  var zones = List<Zone>(), hidden = List<(Int, Look)>()
+  for i, shows in hiding.which_show(outline, written) {
+    zone = written[i]
+    if shows { zones.push(zone) } else if zone.wish is some(wish) { hidden.push((zone.line, wish)) }
+  }
+
   narrowest_ridge = zones.filter_map(zone => zone.wish?.width).min()
-    else fail Mistake { line: none, message: "nothing grows: add a line such as `maze everywhere`" }
-  Design { outline, zones, narrowest_ridge, speck: draft.speck else narrowest_ridge / 2 }
+    else fail Mistake { line: none, message: why_nothing_grows(outline, hidden) }
+  Design { outline, zones, narrowest_ridge, speck: draft.speck else narrowest_ridge / 2, hidden }
+}
+
+fn why_nothing_grows(outline: Shape, hidden: [(Int, Look)]) -> Text {
+  widest = hidden.map(((_, wish)) => wish.width).max()
+    else return "nothing grows: add a line such as `maze everywhere`"
+  if not hiding.has_room(outline, sheet.millimeters(sheet.pixel_for(widest))) {
+    return sheet.no_room
+  }
+
+  "nothing grows: every maze and spots zone is outside the outline, under later zones or too small to show"
 }
 
 fn finish_zone(mark: Mark, usual_ridge: Microns?) -> Zone {

@@ -1,4 +1,4 @@
-// However a zone is hidden, the piece is made from just what it would be without that zone.
+import math
 import ./design
 import ./figure { Angle, Coordinate, Corner, Figure, Length, Sweep }
 import ./sheet { Sheet }
@@ -78,4 +78,46 @@ test "an arc doesn't peep out from under the same arc, though their corners diff
     holed = "outline ring {center} {radius} {radius + 3}\nridge 4\nmaze everywhere"
     expect_hidden(holed, "spots {fan} {ridge}", "")
   }
+}
+
+fn hidden_lines(text: Str) -> List<Int> { design.parse(text).hidden.map(((line, _)) => line) }
+
+const maze_tile = "outline rectangle 0,0 60,60\nridge 0.1\nmaze everywhere\n"
+
+test "a zone that shows as much as the finest pixel isn't hidden" {
+  zones = each(
+    "spots circle 30,30 0.0025",
+    "spots rectangle -9,0 0.005,60",
+    "spots polygon 0,0 60,60 60,59.9929 0,-0.0071",
+    "spots circle 30,30 9\nbare circle 30,30 8.995",
+    "spots circle 30,30 9\nbare ring 30,30 0.0025 9",
+    "spots circle 30,30 9\nbare rectangle 0,0 30,60\nmaze rectangle 30.005,0 60,60",
+  )
+  expect hidden_lines(maze_tile + zones) == []
+}
+
+test "a zone with a finely jagged edge isn't hidden" {
+  corners = List.filled_by(600, i => {
+    (angle, radius) = (F64(i) * math.tau / 600.0, if i % 2 == 0 { 0.05 } else { 0.1 })
+    "{30.0 + radius * angle.cos()},{30.0 + radius * angle.sin()}"
+  })
+
+  expect hidden_lines(maze_tile + "spots polygon {corners.join(" ")}") == []
+}
+
+test "a zone that's too small to show is hidden" {
+  area =
+    each("circle 30,30 0", "circle 30,30 0.001", "rectangle 30,0 30.002,60", "polygon 0,0 5,5 9,9")
+  expect hidden_lines(maze_tile + "spots {area}") == [4]
+}
+
+test "if every zone is hidden nothing grows, unless it's the outline that has no room" {
+  zones = "ridge 4\n{each("maze everywhere\nbare everywhere", "spots circle 99,99 1 ridge 0.1\nmaze circle 99,99 5")}"
+  expect outcome_of("outline rectangle 0,0 60,{each("0.6", "60")}\n{zones}") == :refused(
+    "nothing grows: every maze and spots zone is outside the outline, under later zones or too small to show"
+  )
+
+  roomless = each("circle 0,0 0", "polygon 0,0 5,5 9,9", "rectangle 0,0 60,0.4")
+  expect outcome_of("outline {roomless}\n{each(zones, "maze everywhere ridge 4")}")
+    == :refused("the outline has no room inside it")
 }

@@ -82,7 +82,7 @@ fn run(options: Options) {
   claim if succeeds { io.rename.calls.size == 3 and io.rename never failed }
   claim if succeeds {
     any piece.make(wanted, laid_out, _) returned made {
-      io.printed() == report.whole(made, laid_out.pixel, wanted.speck, options.trials).bytes
+      io.printed() == report.whole(wanted, made, laid_out.pixel, options.trials).bytes
     }
   }
 
@@ -108,7 +108,7 @@ fn run(options: Options) {
     pictures.save(folder, ppm.black_and_white(ridges), svg.stencil(ridges, laid_out.pixel), shaded)
   }
 
-  io.write_stdout(report.whole(made, laid_out.pixel, wanted.speck, options.trials))
+  io.write_stdout(report.whole(wanted, made, laid_out.pixel, options.trials))
   if not has_two_colors {
     message =
       "the stencil would be blank, so nothing was saved: try larger zones or a smaller speck"

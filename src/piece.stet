@@ -4,15 +4,14 @@ import ./develop
 import ./dish
 import ./gauge
 import ./patches
-import ./sheet { Place, Sheet }
+import ./sheet { Sheet }
 import ./stencil { Stencil }
 import ./trials { Choice, Look, Microns }
 
 pub data Piece { stencil: Stencil, zones: List<GrownZone> }
 
-// `is_visible` is false if the zone is wholly outside the outline, or under later zones. `measured`
-// is the width of its ridges on the stencil, or none if it has no ridges.
-pub data GrownZone { line: Int, choice: Choice, is_visible: Bool, measured: Microns? }
+// `measured` is the width of its ridges on the stencil, or none if it has no ridges.
+pub data GrownZone { line: Int, choice: Choice, measured: Microns? }
 
 pub fn make(design: Design, sheet: Sheet, seed: Int) -> Piece {
   // Each wish has one zone, in order, whose trials were grown for that wish at this sheet's scale.
@@ -46,11 +45,6 @@ pub fn make(design: Design, sheet: Sheet, seed: Int) -> Piece {
     }
   }
 
-  // A zone is only called hidden if it has no pixel.
-  claim every number, zone in result.zones {
-    zone.is_visible == has_zone(sheet.places.cells, number)
-  }
-
   wishes = design.wishes()
   choices = choose_each(wishes, sheet.cell)
 
@@ -60,11 +54,9 @@ pub fn make(design: Design, sheet: Sheet, seed: Int) -> Piece {
   cut = stencil.cut(ridges, places, sheet.smallest_patch)
 
   widths = gauge.widths(cut.ridges, places, wishes.size)
-  is_visible = visible_zones(places.cells, wishes.size)
   zones = List.filled_by(wishes.size, number => GrownZone {
     line: wishes[number].0,
     choice: choices[number],
-    is_visible: is_visible[number],
     measured: widths[number].map(pixels => trials.microns(pixels, F64(sheet.pixel))),
   })
 
@@ -84,20 +76,4 @@ fn choose_each(wishes: [(Int, Look)], cell: Microns) -> List<Choice> {
   }
 
   choices
-}
-
-fn visible_zones(places: [Place], zones: Size) -> List<Bool> {
-  claim result.size == zones
-  claim every number in 0..zones { result[number] == has_zone(places, number) }
-
-  var is_visible = List.filled(zones, false)
-  for place in places {
-    if place is :zone(number) { is_visible[number] = true }
-  }
-
-  is_visible
-}
-
-spec fn has_zone(places: [Place], number: Int) -> Bool {
-  any place in places { place is :zone(each) and each == number }
 }

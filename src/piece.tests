@@ -10,10 +10,10 @@ test "each zone is grown with its closest trial, and comes out near its wish" {
   wanted = design.parse(halves)
   laid_out = sheet.lay_out(wanted)
   piece = make(wanted, laid_out, 7)
-  [maze, spots, stray] = piece.zones else panic("there are three zones")
+  [maze, spots] = piece.zones else panic("two zones show")
   expect maze.measured is some(width) and 1800 <= width <= 2200
   expect spots.measured is some(width) and 2160 <= width <= 2640
-  expect maze.is_visible and spots.is_visible and not stray.is_visible and stray.measured is none
+  expect wanted.hidden == [(4, Look { pattern: :maze, width: 2000 })]
 
   // Pick the trials again by hand, and see that they grow this very stencil.
   chemistries = wanted.wishes().map(((line, wish)) => {

@@ -1,24 +1,56 @@
 // Tells the artist what each zone asked for, and what it got.
+import ./design { Design }
 import ./piece { GrownZone, Piece }
 import ./sheet { millimeters }
 import ./stencil { Stencil }
-import ./trials { Microns, Trial }
+import ./trials { Look, Microns, Trial }
 
 // A width that's further than this from the wish is called a miss.
 const tolerance_percent = 10
 
-pub fn whole(made: Piece, pixel: Microns, speck: Microns, lists_trials: Bool) -> Text {
-  // It starts with every zone, in order.
-  claim result.bytes.starts_with(made.zones.flat_map(grown => zone(grown, lists_trials).bytes))
+pub fn whole(wanted: Design, made: Piece, pixel: Microns, lists_trials: Bool) -> Text {
+  // It starts with every zone's entry, in order.
+  claim result.bytes.starts_with(
+    entries(made, wanted.hidden, lists_trials).flat_map(entry => entry.text.bytes)
+  )
 
   var text = ""
-  for grown in made.zones { text.add(zone(grown, lists_trials)) }
-  text + stencil(made.stencil, pixel, speck)
+  for entry in entries(made, wanted.hidden, lists_trials) { text.add(entry.text) }
+  text + stencil(made.stencil, pixel, wanted.speck)
+}
+
+data Entry { line: Int, text: Text }
+
+fn entries(made: Piece, hidden: [(Int, Look)], lists_trials: Bool) -> List<Entry> {
+  // Each zone has one, whether it was grown or is hidden, and they're in the order of their lines.
+  claim result.size == made.zones.size + hidden.size
+  claim every grown in made.zones {
+    result.has(Entry { line: grown.line, text: zone(grown, lists_trials) })
+  }
+
+  claim every i in 0..hidden.size {
+    (line, wish) = hidden[i]
+    result.has(Entry { line, text: hidden_zone(line, wish) })
+  }
+
+  claim every i in 1..result.size { result[i - 1].line <= result[i].line }
+
+  shown = made.zones.map(grown => Entry { line: grown.line, text: zone(grown, lists_trials) })
+  unseen = hidden.map(((line, wish)) => Entry { line, text: hidden_zone(line, wish) })
+  (shown + unseen).sorted_by(entry => entry.line)
+}
+
+fn hidden_zone(line: Int, wish: Look) -> Text {
+  heading(line, wish) + "missed: it's outside the outline, under later zones or too small to show\n"
+}
+
+fn heading(line: Int, wish: Look) -> Text {
+  "line {line}, {wish.pattern.name}: asked for {length(wish.width)}, "
 }
 
 fn zone(grown: GrownZone, lists_trials: Bool) -> Text {
   // A width that was measured is told, however far it is from the wish.
-  claim if grown.is_visible and grown.measured is some(measured) {
+  claim if grown.measured is some(measured) {
     wish = grown.choice.wish
     result.starts_with(
       "line {grown.line}, {wish.pattern.name}: asked for {length(wish.width)}, measured {length(measured)}"
@@ -26,8 +58,7 @@ fn zone(grown: GrownZone, lists_trials: Bool) -> Text {
   }
 
   choice = grown.choice
-  var text = "line {grown.line}, {choice.wish.pattern.name}: "
-  text.add("asked for {length(choice.wish.width)}, {outcome(grown)}\n")
+  var text = heading(grown.line, choice.wish) + "{outcome(grown)}\n"
   for i, trial in choice.trials {
     if i != choice.chosen and not lists_trials { continue }
 
@@ -47,10 +78,6 @@ fn stencil(cut: Stencil, pixel: Microns, speck: Microns) -> Text {
 fn length(microns: Microns) -> Text { "{millimeters(microns).to_fixed(2)} mm" }
 
 fn outcome(grown: GrownZone) -> Text {
-  if not grown.is_visible {
-    return "missed: it's outside the outline or under later zones"
-  }
-
   measured = grown.measured else return "missed: no ridges are left to measure"
   wished = grown.choice.wish.width
   off = (measured - wished).abs()

@@ -1,5 +1,7 @@
 import ./dish { Chemistry }
-import ./trials { Choice, Look }
+import ./grid { Grid }
+import ./stencil as cutting
+import ./trials { Choice }
 
 fn grown_at(measured: Microns?) -> GrownZone {
   chemistry = Chemistry { feed: 0.037, kill: 0.06, spread: 0.5, wall_food: 1.0 }
@@ -8,7 +10,7 @@ fn grown_at(measured: Microns?) -> GrownZone {
     Trial { chemistry, grown: Look { pattern: :maze, width: 2950 } },
   ]
   choice = Choice.among(tried, Look { pattern: :maze, width: 3000 })
-  GrownZone { line: 4, choice, is_visible: true, measured }
+  GrownZone { line: 4, choice, measured }
 }
 
 test "a zone shows its measured width and the trial that it used, or else every trial" {
@@ -24,7 +26,16 @@ test "a miss is named, with its size" {
   expect outcome(grown_at(3310)) == "measured 3.31 mm, missed: 0.31 mm too wide"
   expect outcome(grown_at(1200)) == "measured 1.20 mm, missed: 1.80 mm too narrow"
   expect outcome(grown_at(none)) == "missed: no ridges are left to measure"
-  expect outcome(GrownZone { ..grown_at(none), is_visible: false }).contains("under later zones")
+}
+
+test "a hidden zone has one line, in its place among the others" {
+  hidden = [2, 7].map(line => (line, Look { pattern: :spots, width: 800 }))
+  cut = cutting.cut(Grid.filled(1, 1, false), Grid.filled(1, 1, sheet.Place.bare), 1)
+  made = Piece { stencil: cut, zones: [grown_at(3100)] }
+  lists_trials = each(true, false)
+  rest = "spots: asked for 0.80 mm, missed: it's outside the outline, under later zones or too small to show\n"
+  expect entries(made, hidden, lists_trials).map(entry => entry.text)
+    == ["line 2, {rest}", zone(grown_at(3100), lists_trials), "line 7, {rest}"]
 }
 
 test "the measured width is reported, however far off it is" (

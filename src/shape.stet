@@ -15,7 +15,7 @@ pub data Frame { origin: Point, pitch: F64 }
 // pixel.
 const least_edges_per_arc = 720
 const least_edges_per_curve_span = 48
-const tolerance = 0.002
+pub const tolerance = 0.002
 
 pub fn polygon(corners: [Point]) -> Shape { Shape { loops: [copy corners] } }
 
@@ -79,7 +79,7 @@ pub fn Shape.bounds(self) -> (Point, Point) {
   (low, high)
 }
 
-fn Shape.each_edge(self, visit: fn(Point, Point)) {
+pub fn Shape.each_edge(self, visit: fn(Point, Point)) {
   for corners in @loops {
     for i, corner in corners { visit(corner, corners[(i + 1) % corners.size]) }
   }
@@ -128,19 +128,25 @@ pub fn Shape.paint_edge<T>(self, frame: Frame, reach: F64, edit grid: Grid<T>, c
     (a, b) = (frame.locate(from), frame.locate(to))
     (top, bottom) = (min(a.y, b.y), max(a.y, b.y))
     for y in first_from(top - reach, grid.height)..first_from(bottom + reach, grid.height) {
-      // These are the ends of the part of the edge that's within reach of this row.
-      (x1, x2) = if top == bottom {
-        (a.x, b.x)
-      } else {
-        (x_at(a, b, max(F64(y) - reach, top)), x_at(a, b, min(F64(y) + reach, bottom)))
-      }
-
-      left = first_from(min(x1, x2) - reach, grid.width)
-      for x in left..first_from(max(x1, x2) + reach, grid.width) {
+      (left, right) = extent_near(a, b, F64(y), reach)
+      for x in first_from(left, grid.width)..first_from(right, grid.width) {
         change(edit grid.cells[y * grid.width + x])
       }
     }
   })
 }
 
-fn x_at(a: Point, b: Point, y: F64) -> F64 { a.x + (b.x - a.x) * (y - a.y) / (b.y - a.y) }
+// The least and greatest x on row `y` that are within `reach` of an edge, both across and down. The
+// edge must come that near to the row.
+pub fn extent_near(a: Point, b: Point, y: F64, reach: F64) -> (F64, F64) {
+  (top, bottom) = (min(a.y, b.y), max(a.y, b.y))
+  (x1, x2) = if top == bottom {
+    (a.x, b.x)
+  } else {
+    (x_at(a, b, max(y - reach, top)), x_at(a, b, min(y + reach, bottom)))
+  }
+
+  (min(x1, x2) - reach, max(x1, x2) + reach)
+}
+
+pub fn x_at(a: Point, b: Point, y: F64) -> F64 { a.x + (b.x - a.x) * (y - a.y) / (b.y - a.y) }

@@ -33,6 +33,8 @@ const max_pixels = 64_000_000
 // would keep its own square inside, and the rest is room for the SVG to round off corners.
 const outline_clearance = 1.1
 
+pub const no_room = "the outline has no room inside it"
+
 pub fn Place.zone_number(self) -> u32? {
   if self is :zone(number) { number } else { none }
 }
@@ -54,7 +56,7 @@ pub fn lay_out(design: Design) -> Sheet {
   }
 
   cell = design.narrowest_ridge / cells_per_ridge
-  pixel = min(design.narrowest_ridge / pixels_per_ridge, coarsest_pixel)
+  pixel = pixel_for(design.narrowest_ridge)
 
   // The margin gives the dish its outer wall, and the pictures a border.
   margin = vec2(1.0, 1.0).scale(millimeters(design.narrowest_ridge))
@@ -76,7 +78,7 @@ pub fn lay_out(design: Design) -> Sheet {
     place = :outside
   })
 
-  if places.cells.all(place => place is :outside) { refuse("the outline has no room inside it") }
+  if places.cells.all(place => place is :outside) { refuse(no_room) }
 
   cell_frame = Frame { origin, pitch: millimeters(cell) }
   cells = paint(design, cell_frame, squares_across(size.x, cell), squares_across(size.y, cell))
@@ -89,6 +91,8 @@ pub fn lay_out(design: Design) -> Sheet {
     smallest_patch,
   }
 }
+
+pub fn pixel_for(ridge: Microns) -> Microns { min(ridge / pixels_per_ridge, coarsest_pixel) }
 
 pub fn millimeters(length: Microns) -> F64 { F64(length) / 1000.0 }
 

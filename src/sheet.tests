@@ -55,33 +55,43 @@ fn design_text(outline: Figure, layers: [Layer]) -> Text {
 }
 
 // What README.md puts at a point inside the outline, or none if it's too near an edge to tell.
-fn place_at(layers: [Layer], point: Point) -> Place? {
+// `lines` has the line of each zone that was given a number. One that shows at a point must be
+// there.
+fn place_at(layers: [Layer], lines: [Int], point: Point) -> Place? {
   for i, layer in reverse layers {
     depth = layer.area?.depth(point) else 1.0
     if depth.abs() < 0.002 { return none }
     if depth < 0.0 { continue }
 
-    return if layer.is_bare {
-      :bare
-    } else {
-      :zone(u32(layers[..i].count(each => not each.is_bare)))
-    }
+    if layer.is_bare { return :bare }
+
+    return :zone(u32(lines.find(i + 3) else panic("line {i + 3} shows, but was left out")))
   }
 
   :bare
 }
 
+fn expect_rightly_refused(outline: Figure, layers: [Layer], message: Str) {
+  points =
+    Grid.filled_by(95, 95, (x, y) => vec2(F64(x), F64(y)).scale(0.4) - vec2(18.81, 18.83)).cells
+  if message.starts_with("nothing grows") {
+    expect points.all(
+      point => outline.depth(point) < 0.002 or place_at(layers, [], point) is none | some(:bare)
+    )
+  } else {
+    expect message == "the outline has no room inside it"
+    expect points.all(point => outline.depth(point) < 0.5)
+  }
+}
+
 fn expect_true_to_figures(outline: Figure, layers: [Layer]) {
-  wanted = design.parse(design_text(outline, layers))
-  origin = wanted.outline.bounds().0 - vec2(4.0, 4.0)
-  sheet = lay_out(wanted) catch e {
-    expect e.message == "the outline has no room inside it"
-    depths =
-      Grid.filled_by(90, 90, (x, y) => outline.depth(origin + vec2(F64(x), F64(y)).scale(0.4)))
-    expect depths.cells.all(depth => depth < 0.5)
-    return
+  wanted = design.parse(design_text(outline, layers)) catch e {
+    return expect_rightly_refused(outline, layers, e.message)
   }
 
+  sheet = lay_out(wanted) catch e { return expect_rightly_refused(outline, layers, e.message) }
+  origin = wanted.outline.bounds().0 - vec2(4.0, 4.0)
+  lines = wanted.wishes().map(((line, _)) => line)
   expect sheet.origin == origin
   for i, place in sheet.places.cells {
     (x, y) = (i % sheet.places.width, i / sheet.places.width)
@@ -92,7 +102,7 @@ fn expect_true_to_figures(outline: Figure, layers: [Layer]) {
     } else {
       // Even the pixel's corners are inside.
       expect outline.depth(center) > 0.142
-      if place_at(layers, center) is some(expected) { expect place == expected }
+      if place_at(layers, lines, center) is some(expected) { expect place == expected }
     }
   }
 
@@ -100,7 +110,7 @@ fn expect_true_to_figures(outline: Figure, layers: [Layer]) {
     (x, y) = (i % sheet.plan.width, i / sheet.plan.width)
     center = origin + vec2(F64(x) + 0.5, F64(y) + 0.5).scale(0.666)
     if outline.depth(center) < -0.002 { expect zone is none }
-    if outline.depth(center) > 0.002 and place_at(layers, center) is some(expected) {
+    if outline.depth(center) > 0.002 and place_at(layers, lines, center) is some(expected) {
       expect zone == expected.zone_number()
     }
   }

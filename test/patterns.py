@@ -72,6 +72,6 @@ def check_zone(piece, line, pattern, wish, corner):
 for seed in "1", "6":
     piece = Piece(f"seed{seed}", DESIGN, (-MARGIN, -MARGIN), PIXEL, ["--seed", seed])
     assert re.findall(r"^line (\d+)", piece.report, re.MULTILINE) == ["3", "4", "5", "6", "7"]
-    assert "line 3, spots: asked for 2.50 mm, missed: it's outside the outline or under later zones" in piece.report
+    assert "line 3, spots: asked for 2.50 mm, missed: it's outside the outline, under later zones or too small to show" in piece.report
     for zone in ZONES:
         check_zone(piece, *zone)

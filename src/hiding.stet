@@ -1,0 +1,145 @@
+// Finds what can be seen of each zone. It goes by the shapes themselves and not by pixels, since
+// their size depends on which zones can be seen.
+//
+// Whatever shows of a zone is bounded by edges: its own, the outline's or a later zone's. So a line
+// is laid just to each side of every edge, and cut back to where the zone shows.
+import vectors { vec2 }
+import ./design { Zone }
+import ./shape { Point, Shape }
+
+// Two drawings of one arc can leave a sliver between them. No point of that is this far from both.
+const sliver_clearance = shape.tolerance / 2.0
+
+// Returns whether each zone can be seen. One that can't doesn't cover any other.
+pub fn which_show(outline: Shape, zones: [Zone]) -> List<Bool> {
+  rim = Border.of(outline)
+  var shows = List.filled(zones.size, true), covers = List<Frozen<Border>>()
+  for i, zone in reverse zones {
+    area = Border.of(zone.area else outline)
+    shows[i] = zone.wish is none or View.of(area, rim, covers).has_room(sliver_clearance)
+    if shows[i] { covers.push(area) }
+  }
+
+  shows
+}
+
+// Whether the outline is anywhere two and a half times `clearance` thick.
+pub fn has_room(outline: Shape, clearance: F64) -> Bool {
+  rim = Border.of(outline)
+  View.of(rim, rim, []).has_room(clearance)
+}
+
+// A zone's area, with all that may hide it. The lowest cover comes first.
+data View { area: Frozen<Border>, outline: Frozen<Border>, covers: List<Frozen<Border>> }
+
+fn View.of(area: Frozen<Border>, outline: Frozen<Border>, covers: [Frozen<Border>]) -> View {
+  View { area, outline, covers: covers.filter(cover => cover.disc.meets(area.disc)).reversed() }
+}
+
+data Found {}
+
+fn View.has_room(self, clearance: F64) -> Bool {
+  @each_inner_line(clearance, _ => fail Found {}) catch _ { return true }
+  false
+}
+
+// Calls `visit` with lines that run around the inside of what shows, `clearance` from every edge.
+fn View.each_inner_line<E>(self, clearance: F64, visit: fn(Line) fails E) {
+  offset = 1.5 * clearance
+  for border in [@area, @outline] + @covers {
+    nearby = @covers.filter(cover => cover.disc.meets(border.disc))
+    for run in border.runs {
+      if not run.disc.meets(@area.disc) { continue }
+
+      for (from, to) in run.edges {
+        along = (to - from).normalize() else continue
+        for side in [offset, -offset] {
+          // It runs on past both corners, to get clear of the tips of a jagged edge.
+          start = from + along.perpendicular().scale(side) - along.scale(offset)
+          var line = Line { start, along, parts: [(0.0, (to - from).length() + 2.0 * offset)] }
+          line.keep(:inside, @area, clearance)
+          line.keep(:inside, @outline, clearance)
+          for cover in nearby { line.keep(:outside, cover, clearance) }
+          if not line.parts.is_empty() { visit(line) }
+        }
+      }
+    }
+  }
+}
+
+// A shape's edges, in runs, so that most can be passed over without a look at each.
+data Border { disc: Disc, runs: List<Run> }
+data Run { disc: Disc, edges: List<(Point, Point)> }
+
+fn Border.of(shape: Shape) -> Frozen<Border> {
+  var edges = List<(Point, Point)>()
+  shape.each_edge((from, to) => edges.push((from, to)))
+  runs = edges.chunks(edges.size.isqrt()).map(run => Run { disc: Disc.around(run), edges: run })
+  Frozen.of(Border { disc: Disc.around(edges), runs })
+}
+
+data Disc { center: Point, radius: F64 }
+
+fn Disc.around(edges: [(Point, Point)]) -> Disc {
+  var low = edges[0].0, high = edges[0].0, radius = 0.0
+  for (from, to) in edges {
+    (low, high) = (low.min(from).min(to), high.max(from).max(to))
+  }
+
+  center = low.mix(high, 0.5)
+  for (from, to) in edges {
+    radius = max(radius, max((from - center).length(), (to - center).length()))
+  }
+
+  // Shapes that all but touch count as meeting.
+  Disc { center, radius: radius + 2.0 * shape.tolerance }
+}
+
+fn Disc.meets(self, other: Disc) -> Bool {
+  (other.center - @center).length() <= @radius + other.radius
+}
+
+// Stretches of a straight line, in order, each by its two distances from `start`.
+data Line { start: Point, along: Point, parts: List<(F64, F64)> }
+
+type Side = inside | outside
+
+// Converts to the line's own axes: x is along it, and y is across it.
+fn Line.locate(self, point: Point) -> Point {
+  vec2(@along.dot(point - @start), @along.cross(point - @start))
+}
+
+// Keeps only what's on one side of a border, and is `clearance` from it, both along and across.
+fn Line.keep(edit self, side: Side, border: Border, clearance: F64) {
+  if @parts.is_empty() { return }
+
+  var crossings: List<F64> = if side is :inside { [-F64.infinity(), F64.infinity()] } else { [] }
+  if @passes_near(border.disc, clearance) {
+    for run in border.runs {
+      if @locate(run.disc.center).y.abs() > run.disc.radius + clearance { continue }
+
+      for (from, to) in run.edges {
+        (a, b) = (@locate(from), @locate(to))
+        if min(a.y, b.y) > clearance or max(a.y, b.y) < -clearance { continue }
+
+        if (a.y > 0.0) != (b.y > 0.0) { crossings.push(shape.x_at(a, b, 0.0)) }
+        (left, right) = shape.extent_near(a, b, 0.0, clearance)
+        @remove(left, right)
+      }
+    }
+  }
+
+  for ends in crossings.sorted_by(x => x).chunks(2) { @remove(ends[0], ends[1]) }
+}
+
+fn Line.passes_near(self, disc: Disc, clearance: F64) -> Bool {
+  (center, reach) = (@locate(disc.center), disc.radius + clearance)
+  center.y.abs() <= reach and @parts.any(((from, to)) => from - reach <= center.x <= to + reach)
+}
+
+fn Line.remove(edit self, left: F64, right: F64) {
+  if @parts.all(((from, to)) => to <= left or right <= from) { return }
+
+  @parts = @parts.flat_map(((from, to)) => [(from, min(to, left)), (max(from, right), to)])
+  @parts.retain(((from, to)) => from < to)
+}
