@@ -49,6 +49,7 @@ test "a zone that's off the piece or covered is as good as a comment" (
 
   below = "outline {outline.words()}\nridge 4\nmaze everywhere"
   expect_hidden(below, "spots {words} ridge {fineness.ridge}", above)
+  expect_hidden(below, "bare {words}", above)
 }
 
 // From a millimeter to ten meters for each unit of a radius.
@@ -70,13 +71,16 @@ test "an arc doesn't peep out from under the same arc, though their corners diff
   rest = "fan {center} 0 {radius} {from + sweep - 360} {from}"
   tile = "outline rectangle -9,-4 9,9\nridge 4\nmaze everywhere"
   expect_hidden(tile, "spots {fan} {ridge}", "bare circle {center} {radius}")
+  expect_hidden(tile, "bare {fan}", "spots circle {center} {radius}")
   if from + sweep >= 0 {
+    expect_hidden(tile, "bare circle {center} {radius}", "maze {fan}\nspots {rest}")
     expect_hidden(tile, "spots circle {center} {radius} {ridge}", "maze {fan}\nspots {rest}")
   }
 
   if power <= 1 {
     holed = "outline ring {center} {radius} {radius + 3}\nridge 4\nmaze everywhere"
     expect_hidden(holed, "spots {fan} {ridge}", "")
+    expect_hidden(holed, "bare {fan}", "")
   }
 }
 

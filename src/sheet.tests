@@ -71,6 +71,27 @@ fn place_at(layers: [Layer], lines: [Int], point: Point) -> Place? {
   :bare
 }
 
+// Whether a bare layer shows at a point, or would if each edge were moved by `leeway` in its favor.
+fn shows_bare(layers: [Layer], point: Point, leeway: F64) -> Bool {
+  for layer in reverse layers {
+    depth = layer.area?.depth(point) else F64.infinity()
+    if layer.is_bare and depth > -leeway { return true }
+    if not layer.is_bare and depth > leeway { return false }
+  }
+
+  false
+}
+
+// The SVG reaches a quarter of a pixel past a pixel's own square, where it rounds off a corner.
+fn touches_bare(layers: [Layer], center: Point) -> Bool {
+  [(-1.0, -1.0), (-1.0, 1.0), (1.0, -1.0), (1.0, 1.0)].any(((dx, dy)) => {
+    shows_bare(layers, center + vec2(dx, dy).scale(0.15), -0.004)
+  })
+}
+
+// The far corner of the next pixel is 0.42 mm away, and less than that is given up.
+fn may_be_near_bare(layers: [Layer], center: Point) -> Bool { shows_bare(layers, center, 0.29) }
+
 fn expect_rightly_refused(outline: Figure, layers: [Layer], message: Str) {
   points =
     Grid.filled_by(95, 95, (x, y) => vec2(F64(x), F64(y)).scale(0.4) - vec2(18.81, 18.83)).cells
@@ -102,7 +123,10 @@ fn expect_true_to_figures(outline: Figure, layers: [Layer]) {
     } else {
       // Even the pixel's corners are inside.
       expect outline.depth(center) > 0.142
-      if place_at(layers, lines, center) is some(expected) { expect place == expected }
+      if place is :zone(_) { expect not touches_bare(layers, center) }
+      if place_at(layers, lines, center) is some(expected) {
+        expect place == expected or (place is :bare and may_be_near_bare(layers, center))
+      }
     }
   }
 
@@ -142,7 +166,7 @@ test "every pixel and cell of any design is marked as its true shapes say" (
   expect_true_to_figures(outline, below + [Layer { is_bare: false, area: growing }] + above)
 }
 
-test "bare surface is kept to the nearest pixel, even if its edge is part of a huge circle" {
+test "bare surface is kept to within a pixel, even if its edge is part of a huge circle" {
   // The circle's edge crosses the tile about a quarter of a degree from upright.
   radius = each(20_000.0, 99_000.0)
   center = vec2(7.0 + radius, 0.0044 * radius)
@@ -150,7 +174,9 @@ test "bare surface is kept to the nearest pixel, even if its edge is part of a h
   sheet = sheet_of("outline rectangle -10,-2 10,2\nmaze everywhere ridge 2\nbare {area}")
   for x in 30..210 {
     depth = radius - (vec2((F64(x) + 0.5) * 0.1 - 12.0, 0.05) - center).length()
-    if depth.abs() > 0.002 { expect (sheet.places.at(x, 40) is :bare) == (depth > 0.0) }
+    if depth > -0.05 or depth < -0.102 {
+      expect (sheet.places.at(x, 40) is :bare) == (depth > -0.05)
+    }
   }
 }
 
@@ -160,5 +186,83 @@ test "no pixel of a zone is outside the hollow of a large curve" {
   for step in 0..1000 {
     at = (figure.on_curve(points, 1, F64(step) / 1000.0) - sheet.origin).scale(5.0)
     expect sheet.places.at(at.x.to_int_clamped(0, 9999), at.y.to_int_clamped(0, 9999)) == :outside
+  }
+}
+
+table Thinness | millimeters: F64 {
+  hair         | 0.0001
+  thread       | 0.006
+  string       | 0.16
+}
+
+type Micron = Int where 0 <= it <= 999
+type Drawing = strip | gap_between_zones | strip_beside_zone | hoop | moat | dot | pinhole
+
+// Returns lines of a design that leave thin bare surface, and points along the middle of that.
+fn thin_bare(drawing: Drawing, thinness: Thinness, at: Point, angle: F64) -> (Text, List<Point>) {
+  (along, across) = (vec2(angle.cos(), angle.sin()), vec2(-angle.sin(), angle.cos()))
+  half = thinness.millimeters / 2.0
+  [strip, left, right] = [(-half, half), (-9.0, -half), (half, 9.0)].map(((from, to)) => {
+    corners = [(-9.0, from), (9.0, from), (9.0, to), (-9.0, to)].map(
+      ((x, y)) => at + along.scale(x) + across.scale(y)
+    )
+    "polygon {corners.map(corner => "{corner.x},{corner.y}").join(" ")}"
+  }) else panic("there are three")
+
+  // Beside an arc, NOTES.md lets a gap of under 0.005 mm close.
+  (center, round_half) = ("{at.x},{at.y}", max(half, 0.003))
+  straight = List.filled_by(301, i => at + along.scale(F64(i - 150) * 0.02))
+  round =
+    List.filled_by(630, i => at + vec2((F64(i) * 0.01).cos(), (F64(i) * 0.01).sin()).scale(2.0))
+  match drawing {
+    :strip => ("bare {strip}", straight)
+    :gap_between_zones => ("bare rectangle -20,-20 20,20\nmaze {left}\nspots {right}", straight)
+    :strip_beside_zone => ("bare {strip}\nspots {right}", straight)
+    :hoop => ("bare ring {center} {2.0 - half} {2.0 + half}", round)
+    :moat =>
+      ("bare circle {center} {2.0 + round_half}\nspots circle {center} {2.0 - round_half}", round)
+    :dot => ("bare circle {center} {half}", [at])
+    :pinhole => ("bare everywhere\nspots ring {center} {round_half} 20", [at])
+  }
+}
+
+test "no zone has a pixel that bare surface is in, however thin that is and however it's drawn" (
+  thinness: Thinness,
+  x: Micron,
+  y: Micron,
+  degrees: figure.Angle,
+) {
+  set_time_limit(120s)
+  for drawing in Drawing.all {
+    at = vec2(F64(x), F64(y)).scale(0.001)
+    (zones, points) = thin_bare(drawing, thinness, at, F64(degrees).to_radians())
+    sheet = sheet_of("outline rectangle -5,-5 5,5\nridge 4\nmaze everywhere\n{zones}")
+    for point in points {
+      (column, row) = ((point.x + 9.0) * 5.0, (point.y + 9.0) * 5.0)
+      place = sheet.places.at(column.to_int_clamped(0, 89), row.to_int_clamped(0, 89))
+      expect (drawing, place) == (drawing, :bare)
+    }
+  }
+}
+
+test "zones that meet over bare surface get no line between them" (
+  area: Figure,
+  from: figure.Angle,
+) {
+  set_time_limit(120s)
+  seam = F64(from) / 100.0
+  for zones in [
+    "maze everywhere\nspots {area.words()}",
+    "maze rectangle -9,-9 {seam},9\nspots rectangle {seam},-9 9,9",
+    "maze polygon {seam},-9 1,9 -9,9 -9,-9\nspots polygon 1,9 {seam},-9 9,-9 9,9",
+    "maze circle 0.03,0 3\nspots fan 0.03,0 3 20 {from} {from + 360}",
+  ] {
+    // The bare zone may show at the far end of the tile, which isn't compared.
+    tile = "outline rectangle -5,-5 22,5\nridge 4"
+    (with_bare, without) =
+      (sheet_of("{tile}\nbare everywhere\n{zones}"), sheet_of("{tile}\n{zones}"))
+    for i, place in without.places.cells {
+      if i % without.places.width < 80 { expect with_bare.places.cells[i] == place }
+    }
   }
 }
