@@ -1,10 +1,10 @@
 # Notes
 
 ## Open questions
-- **Should a bare line that's thinner than a pixel show?** Here bare surface is kept to the nearest pixel, so such a line may vanish. It could be widened to whole pixels, as a slit in the outline is.
+None.
 
 ## Rules that must always hold
-1. Nothing grows outside my outline, or where I asked for bare surface.
+1. Nothing grows outside my outline, or where I asked for bare surface, however thin it is, and that leaves no speck.
 2. My stencil has exactly two colors: black for a ridge, and white for everything else.
 3. My stencil has no speck, of either color, below the size that I chose.
 4. Each zone is grown with the settings of the trial that came closest to my wish.
@@ -25,7 +25,9 @@
 - Readings start on a ridge's edge, so a zone small enough to lie wholly on one ridge is reported as having none to measure.
 - A hidden zone covers nothing, but its line must still be free of mistakes. If every zone is hidden, the outline is said to have no room when it's nowhere two and a half pixels thick, going by the widest ridge.
 - A few spots are caught as they divide, and aren't round.
-- The outline is never crossed, even by part of a pixel. A bare line that's under a sixth of the narrowest ridge may just cut through ridges, and get no frame.
+- The outline is never crossed, even by part of a pixel.
+- Ridges keep up to a pixel clear of whatever shows of a `bare` zone, even one with no width, or a gap between later zones. Unmarked surface is only kept to the nearest pixel. A bare line that's under a sixth of the narrowest ridge may just cut through ridges, and get no frame.
+- Zones that meet get no white line, even over a bare zone. So where there's an arc or a curve, a sliver of bare surface beside a later zone counts as covered if it's under 0.005 mm.
 - An arc or a curve is drawn within 0.002 mm of the true one, whatever its size. Where a polygon or a curve crosses itself, a part that it goes around twice is outside it.
 - Pixels that only meet at a corner are separate patches. A black speck is erased and a white one is filled, but a white one that has bare or outside surface in it is widened instead.
 - If the stencil would be all white, the report is printed, nothing is saved, and the exit code is 1. Any older pictures stay.

@@ -32,6 +32,10 @@ pub fn Design.wishes(self) -> List<(Int, Look)> {
 
 pub spec fn growing_count(zones: [Zone]) -> Int { zones.count(zone => zone.wish is not none) }
 
+pub spec fn has_bare_zone(zones: [Zone]) -> Bool {
+  any zone in zones { zone.wish is none }
+}
+
 // `line` is none if the mistake is in the design as a whole.
 pub data Mistake { line: Int?, message: Text }
 

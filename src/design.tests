@@ -5,7 +5,7 @@ fn mistake_in(text: Str) -> Text {
 
 test "zones keep their order, and take the usual ridge width unless they give their own" {
   design = parse("""
-    outline rectangle 0,0 100,80  # a tile
+    outline rectangle 0,-5 100,80  # a tile
 
     maze everywhere
     spots circle 50,40 20 ridge 2.5
@@ -13,7 +13,7 @@ test "zones keep their order, and take the usual ridge width unless they give th
     ridge 4
     """)
   corner = shape.polygon([vec2(0.0, 0.0), vec2(10.0, 0.0), vec2(0.0, -10.5)])
-  expect design.outline.bounds() == (vec2(0.0, 0.0), vec2(100.0, 80.0))
+  expect design.outline.bounds() == (vec2(0.0, -5.0), vec2(100.0, 80.0))
   expect design.zones.map(zone => zone.line) == [3, 4, 5]
   expect design.zones.map(zone => zone.wish)
     == [Look { pattern: :maze, width: 4000 }, Look { pattern: :spots, width: 2500 }, none]

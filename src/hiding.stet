@@ -4,11 +4,14 @@
 // Whatever shows of a zone is bounded by edges: its own, the outline's or a later zone's. So a line
 // is laid just to each side of every edge, and cut back to where the zone shows.
 import vectors { vec2 }
-import ./design { Zone }
+import ./design { Zone, has_bare_zone }
 import ./shape { Point, Shape }
 
 // Two drawings of one arc can leave a sliver between them. No point of that is this far from both.
 const sliver_clearance = shape.tolerance / 2.0
+
+// Straight edges that are meant to meet only miss by rounding.
+const rounding_clearance = 1e-7
 
 // Returns whether each zone can be seen. One that can't doesn't cover any other.
 pub fn which_show(outline: Shape, zones: [Zone]) -> List<Bool> {
@@ -16,7 +19,8 @@ pub fn which_show(outline: Shape, zones: [Zone]) -> List<Bool> {
   var shows = List.filled(zones.size, true), covers = List<Frozen<Border>>()
   for i, zone in reverse zones {
     area = Border.of(zone.area else outline)
-    shows[i] = zone.wish is none or View.of(area, rim, covers).has_room(sliver_clearance)
+    view = View.of(area, rim, covers)
+    shows[i] = if zone.wish is none { view.shows_bare() } else { view.has_room(sliver_clearance) }
     if shows[i] { covers.push(area) }
   }
 
@@ -29,6 +33,26 @@ pub fn has_room(outline: Shape, clearance: F64) -> Bool {
   View.of(rim, rim, []).has_room(clearance)
 }
 
+// Returns the ends of straight lines that run around all that shows of the bare zones.
+pub fn bare_edges(outline: Shape, zones: [Zone]) -> List<(Point, Point)> {
+  claim result.is_empty() or has_bare_zone(zones)
+
+  rim = Border.of(outline)
+  var edges = List<(Point, Point)>(), covers = List<Frozen<Border>>()
+  for zone in reverse zones {
+    area = Border.of(zone.area else outline)
+    if zone.wish is none {
+      View.of(area, rim, covers).each_bare_line(line => {
+        for (from, to) in line.parts { edges.push((line.point_at(from), line.point_at(to))) }
+      })
+    }
+
+    covers.push(area)
+  }
+
+  edges
+}
+
 // A zone's area, with all that may hide it. The lowest cover comes first.
 data View { area: Frozen<Border>, outline: Frozen<Border>, covers: List<Frozen<Border>> }
 
@@ -39,27 +63,56 @@ fn View.of(area: Frozen<Border>, outline: Frozen<Border>, covers: [Frozen<Border
 data Found {}
 
 fn View.has_room(self, clearance: F64) -> Bool {
-  @each_inner_line(clearance, _ => fail Found {}) catch _ { return true }
+  borders = [@area, @outline] + @covers
+  @each_line_beside(borders, clearance, _ => fail Found {}) catch _ { return true }
   false
 }
 
-// Calls `visit` with lines that run around the inside of what shows, `clearance` from every edge.
-fn View.each_inner_line<E>(self, clearance: F64, visit: fn(Line) fails E) {
+fn View.shows_bare(self) -> Bool {
+  @each_bare_line(_ => fail Found {}) catch _ { return true }
+  false
+}
+
+// Bare surface counts however thin it is, so its lines lie right on its own edges.
+fn View.each_bare_line<E>(self, visit: fn(Line) fails E) {
+  is_round = @area.is_round or @covers.any(cover => cover.is_round)
+  clearance = if is_round { sliver_clearance } else { rounding_clearance }
+  for run in @area.runs {
+    for (from, to) in run.edges {
+      var line = Line.between(from, to) else continue
+      line.keep_in_view(@outline, @covers, 2.0 * clearance)
+      if not line.parts.is_empty() { visit(line) }
+    }
+  }
+
+  @each_line_beside([@outline] + @covers, clearance, visit)
+}
+
+// Calls `visit` with lines beside these borders, where the zone shows `clearance` from every edge.
+fn View.each_line_beside<E>(
+  self,
+  borders: [Frozen<Border>],
+  clearance: F64,
+  visit: fn(Line) fails E,
+) {
   offset = 1.5 * clearance
-  for border in [@area, @outline] + @covers {
+  for border in borders {
     nearby = @covers.filter(cover => cover.disc.meets(border.disc))
     for run in border.runs {
       if not run.disc.meets(@area.disc) { continue }
 
       for (from, to) in run.edges {
-        along = (to - from).normalize() else continue
+        edge = Line.between(from, to) else continue
         for side in [offset, -offset] {
           // It runs on past both corners, to get clear of the tips of a jagged edge.
-          start = from + along.perpendicular().scale(side) - along.scale(offset)
-          var line = Line { start, along, parts: [(0.0, (to - from).length() + 2.0 * offset)] }
+          var line = Line {
+            start: from + edge.along.perpendicular().scale(side),
+            along: edge.along,
+            parts: [(-offset, edge.parts[0].1 + offset)],
+          }
+
           line.keep(:inside, @area, clearance)
-          line.keep(:inside, @outline, clearance)
-          for cover in nearby { line.keep(:outside, cover, clearance) }
+          line.keep_in_view(@outline, nearby, clearance)
           if not line.parts.is_empty() { visit(line) }
         }
       }
@@ -68,14 +121,14 @@ fn View.each_inner_line<E>(self, clearance: F64, visit: fn(Line) fails E) {
 }
 
 // A shape's edges, in runs, so that most can be passed over without a look at each.
-data Border { disc: Disc, runs: List<Run> }
+data Border { disc: Disc, runs: List<Run>, is_round: Bool }
 data Run { disc: Disc, edges: List<(Point, Point)> }
 
 fn Border.of(shape: Shape) -> Frozen<Border> {
   var edges = List<(Point, Point)>()
   shape.each_edge((from, to) => edges.push((from, to)))
   runs = edges.chunks(edges.size.isqrt()).map(run => Run { disc: Disc.around(run), edges: run })
-  Frozen.of(Border { disc: Disc.around(edges), runs })
+  Frozen.of(Border { disc: Disc.around(edges), runs, is_round: shape.is_round })
 }
 
 data Disc { center: Point, radius: F64 }
@@ -104,9 +157,21 @@ data Line { start: Point, along: Point, parts: List<(F64, F64)> }
 
 type Side = inside | outside
 
+// Returns none if both ends are the same.
+fn Line.between(from: Point, to: Point) -> Line? {
+  Line { start: from, along: try (to - from).normalize(), parts: [(0.0, (to - from).length())] }
+}
+
+fn Line.point_at(self, distance: F64) -> Point { @start + @along.scale(distance) }
+
 // Converts to the line's own axes: x is along it, and y is across it.
 fn Line.locate(self, point: Point) -> Point {
   vec2(@along.dot(point - @start), @along.cross(point - @start))
+}
+
+fn Line.keep_in_view(edit self, outline: Border, covers: [Frozen<Border>], clearance: F64) {
+  for cover in covers { @keep(:outside, cover, clearance) }
+  @keep(:inside, outline, clearance)
 }
 
 // Keeps only what's on one side of a border, and is `clearance` from it, both along and across.

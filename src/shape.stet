@@ -5,7 +5,8 @@ import ./grid { Grid }
 pub type Point = vectors.Vec2<F64>
 
 // Closed loops of straight edges. A point is inside if an odd number of loops surround it.
-pub type Shape { loops: List<List<Point>> }
+// `is_round` says that the edges stand in for arcs or curves.
+pub type Shape { loops: List<List<Point>>, pub readonly is_round: Bool }
 
 // A grid laid over the page: its top left corner, and the side of one of its squares.
 pub data Frame { origin: Point, pitch: F64 }
@@ -17,19 +18,21 @@ const least_edges_per_arc = 720
 const least_edges_per_curve_span = 48
 pub const tolerance = 0.002
 
-pub fn polygon(corners: [Point]) -> Shape { Shape { loops: [copy corners] } }
+pub fn polygon(corners: [Point]) -> Shape { Shape { loops: [copy corners], is_round: false } }
+
+fn round(take loops: List<List<Point>>) -> Shape { Shape { loops, is_round: true } }
 
 pub fn rectangle(a: Point, b: Point) -> Shape { polygon([a, vec2(b.x, a.y), b, vec2(a.x, b.y)]) }
 
-pub fn circle(center: Point, radius: F64) -> Shape { polygon(arc(center, radius, 0.0, 360.0)) }
+pub fn circle(center: Point, radius: F64) -> Shape { round([arc(center, radius, 0.0, 360.0)]) }
 
 pub fn ring(center: Point, inner: F64, outer: F64) -> Shape {
-  Shape { loops: [arc(center, inner, 0.0, 360.0), arc(center, outer, 0.0, 360.0)] }
+  round([arc(center, inner, 0.0, 360.0), arc(center, outer, 0.0, 360.0)])
 }
 
 // Part of a ring, such as the wall of a bowl laid flat.
 pub fn fan(center: Point, inner: F64, outer: F64, from: F64, to: F64) -> Shape {
-  polygon(arc(center, outer, from, to) + arc(center, inner, to, from))
+  round([arc(center, outer, from, to) + arc(center, inner, to, from)])
 }
 
 // A smooth loop that passes through each point (a Catmull-Rom spline).
@@ -54,7 +57,7 @@ pub fn curve(points: [Point]) -> Shape {
     }
   }
 
-  polygon(corners)
+  round([corners])
 }
 
 // Angles are in degrees, clockwise from straight up.

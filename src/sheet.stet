@@ -1,10 +1,11 @@
 // Lays a design out on two grids: coarse cells for the chemicals, and fine pixels for the pictures.
 import math { pi }
 import vectors { vec2 }
-import ./design { Design, Mistake, Zone, growing_count }
+import ./design { Design, Mistake, Zone, growing_count, has_bare_zone }
 import ./dish
 import ./grid { Grid }
-import ./shape { Frame, Point, Span, covers }
+import ./hiding
+import ./shape { Frame, Point, Shape, Span, covers }
 import ./trials { Microns }
 
 // A zone's number is its position in the design's `wishes`.
@@ -33,6 +34,9 @@ const max_pixels = 64_000_000
 // would keep its own square inside, and the rest is room for the SVG to round off corners.
 const outline_clearance = 1.1
 
+// The same, from bare surface. The SVG's corners reach three quarters of a pixel from a center.
+const bare_clearance = 1.0
+
 pub const no_room = "the outline has no room inside it"
 
 pub fn Place.zone_number(self) -> u32? {
@@ -40,11 +44,16 @@ pub fn Place.zone_number(self) -> u32? {
 }
 
 pub fn lay_out(design: Design) -> Sheet {
-  // Both grids are painted from the same design and corner. Pixels may then be given up as outside.
+  // Both grids are painted from the same design and corner. Pixels may then be given up as outside,
+  // or as bare if the design has a bare zone.
   claim if succeeds {
     frame = Frame { origin: result.origin, pitch: millimeters(result.pixel) }
     painted = paint(design, frame, result.places.width, result.places.height)
-    every i, place in result.places.cells { place is :outside or place == painted.cells[i] }
+    every i, place in result.places.cells {
+      place is :outside
+        or place == painted.cells[i]
+        or (place is :bare and painted.cells[i] is :zone(_) and has_bare_zone(design.zones))
+    }
   }
 
   claim if succeeds {
@@ -74,10 +83,8 @@ pub fn lay_out(design: Design) -> Sheet {
 
   pixel_frame = Frame { origin, pitch: millimeters(pixel) }
   var places = paint(design, pixel_frame, width, height)
-  design.outline.paint_edge(pixel_frame, outline_clearance, edit places, (edit place) => {
-    place = :outside
-  })
-
+  widen_outside(edit places, design.outline, pixel_frame)
+  widen_bare(edit places, hiding.bare_edges(design.outline, design.zones), pixel_frame)
   if places.cells.all(place => place is :outside) { refuse(no_room) }
 
   cell_frame = Frame { origin, pitch: millimeters(cell) }
@@ -89,6 +96,26 @@ pub fn lay_out(design: Design) -> Sheet {
     pixel,
     places,
     smallest_patch,
+  }
+}
+
+fn widen_outside(edit places: Grid<Place>, outline: Shape, frame: Frame) {
+  claim places.width == old places.width and places.height == old places.height
+  claim every i, was in old places.cells { places.cells[i] == was or places.cells[i] is :outside }
+
+  outline.paint_edge(frame, outline_clearance, edit places, (edit place) => { place = :outside })
+}
+
+fn widen_bare(edit places: Grid<Place>, edges: [(Point, Point)], frame: Frame) {
+  claim places.width == old places.width and places.height == old places.height
+  claim every i, was in old places.cells {
+    places.cells[i] == was or (places.cells[i] is :bare and was is :zone(_) and edges.size > 0)
+  }
+
+  for (from, to) in edges {
+    shape.polygon([from, to]).paint_edge(frame, bare_clearance, edit places, (edit place) => {
+      if place is :zone(_) { place = :bare }
+    })
   }
 }
 

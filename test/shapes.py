@@ -87,9 +87,8 @@ def check(name, outline, bare=()):
         if any(other not in piece.ridges for other in beside(*at)):
             assert all(outline.has(*corner) for corner in around(center, PIXEL / 2)), f"{name}: {center} crosses"
 
-        # Bare surface is kept to the nearest pixel, so a center that's right on its edge may be either.
         for shape in bare:
-            assert not all(shape.has(*point) for point in around(center, PIXEL / 10)), f"{name}: {center} is bare"
+            assert not any(shape.has(*point) for point in around(center, PIXEL / 2)), f"{name}: {center} is bare"
 
     # A stencil that left out part of the design would pass all of that.
     step = round(RIDGE / PIXEL)
