@@ -57,7 +57,11 @@ pub fn bare_edges(outline: Shape, zones: [Zone]) -> List<(Point, Point)> {
 data View { area: Frozen<Border>, outline: Frozen<Border>, covers: List<Frozen<Border>> }
 
 fn View.of(area: Frozen<Border>, outline: Frozen<Border>, covers: [Frozen<Border>]) -> View {
-  View { area, outline, covers: covers.filter(cover => cover.disc.meets(area.disc)).reversed() }
+  View {
+    area,
+    outline,
+    covers: covers.filter(cover => cover.run.disc.meets(area.run.disc)).reversed(),
+  }
 }
 
 data Found {}
@@ -77,13 +81,14 @@ fn View.shows_bare(self) -> Bool {
 fn View.each_bare_line<E>(self, visit: fn(Line) fails E) {
   is_round = @area.is_round or @covers.any(cover => cover.is_round)
   clearance = if is_round { sliver_clearance } else { rounding_clearance }
-  for run in @area.runs {
-    for (from, to) in run.edges {
-      var line = Line.between(from, to) else continue
+  @area.run.each_edge(
+    _ => true,
+    (from, to) => {
+      var line = Line.between(from, to) else return
       line.keep_in_view(@outline, @covers, 2.0 * clearance)
       if not line.parts.is_empty() { visit(line) }
-    }
-  }
+    },
+  )
 
   @each_line_beside([@outline] + @covers, clearance, visit)
 }
@@ -97,12 +102,11 @@ fn View.each_line_beside<E>(
 ) {
   offset = 1.5 * clearance
   for border in borders {
-    nearby = @covers.filter(cover => cover.disc.meets(border.disc))
-    for run in border.runs {
-      if not run.disc.meets(@area.disc) { continue }
-
-      for (from, to) in run.edges {
-        edge = Line.between(from, to) else continue
+    nearby = @covers.filter(cover => cover.run.disc.meets(border.run.disc))
+    border.run.each_edge(
+      disc => disc.meets(@area.run.disc),
+      (from, to) => {
+        edge = Line.between(from, to) else return
         for side in [offset, -offset] {
           // It runs on past both corners, to get clear of the tips of a jagged edge.
           var line = Line {
@@ -115,20 +119,38 @@ fn View.each_line_beside<E>(
           line.keep_in_view(@outline, nearby, clearance)
           if not line.parts.is_empty() { visit(line) }
         }
-      }
-    }
+      },
+    )
   }
 }
 
-// A shape's edges, in runs, so that most can be passed over without a look at each.
-data Border { disc: Disc, runs: List<Run>, is_round: Bool }
-data Run { disc: Disc, edges: List<(Point, Point)> }
+data Border { run: Run, is_round: Bool }
 
 fn Border.of(shape: Shape) -> Frozen<Border> {
   var edges = List<(Point, Point)>()
   shape.each_edge((from, to) => edges.push((from, to)))
-  runs = edges.chunks(edges.size.isqrt()).map(run => Run { disc: Disc.around(run), edges: run })
-  Frozen.of(Border { disc: Disc.around(edges), runs, is_round: shape.is_round })
+  Frozen.of(Border { run: Run.of(edges), is_round: shape.is_round })
+}
+
+// A few edges, or else two shorter runs, so that most edges can be passed over without a look.
+data Run { disc: Disc, edges: List<(Point, Point)> = [], halves: List<Run> = [] }
+
+const shortest_split = 16
+
+fn Run.of(edges: [(Point, Point)]) -> Run {
+  disc = Disc.around(edges)
+  if edges.size < shortest_split { return Run { disc, edges } }
+
+  middle = edges.size / 2
+  Run { disc, halves: [Run.of(edges[..middle]), Run.of(edges[middle..])] }
+}
+
+// Passes over each run whose disc isn't wanted.
+fn Run.each_edge<E>(self, is_wanted: fn(Disc) -> Bool, visit: fn(Point, Point) fails E) {
+  if not is_wanted(@disc) { return }
+
+  for (from, to) in @edges { visit(from, to) }
+  for half in @halves { half.each_edge(is_wanted, visit) }
 }
 
 data Disc { center: Point, radius: F64 }
@@ -179,19 +201,19 @@ fn Line.keep(edit self, side: Side, border: Border, clearance: F64) {
   if @parts.is_empty() { return }
 
   var crossings: List<F64> = if side is :inside { [-F64.infinity(), F64.infinity()] } else { [] }
-  if @passes_near(border.disc, clearance) {
-    for run in border.runs {
-      if @locate(run.disc.center).y.abs() > run.disc.radius + clearance { continue }
-
-      for (from, to) in run.edges {
+  if @passes_near(border.run.disc, clearance) {
+    axes = Line { ..self, parts: [] }  // The parts change while this is in use.
+    border.run.each_edge(
+      disc => axes.locate(disc.center).y.abs() <= disc.radius + clearance,
+      (from, to) => {
         (a, b) = (@locate(from), @locate(to))
-        if min(a.y, b.y) > clearance or max(a.y, b.y) < -clearance { continue }
+        if min(a.y, b.y) > clearance or max(a.y, b.y) < -clearance { return }
 
         if (a.y > 0.0) != (b.y > 0.0) { crossings.push(shape.x_at(a, b, 0.0)) }
         (left, right) = shape.extent_near(a, b, 0.0, clearance)
         @remove(left, right)
-      }
-    }
+      },
+    )
   }
 
   for ends in crossings.sorted_by(x => x).chunks(2) { @remove(ends[0], ends[1]) }
