@@ -67,3 +67,23 @@ test "a disk with no room for the preview keeps all three old pictures" with sce
     for name in pictures.names { expect read_file_bytes("made/{name}")?.size == 3 }
   })
 }
+
+test "a zone that lies wholly on a ridge is too small to measure" with scenarios {
+  set_time_limit(120s)
+  with_tool(() => {
+    write_file(
+      "tile",
+      "outline rectangle 0,0 60,60\nridge 4\nmaze everywhere\nspots circle 30,1.5 0.5\n",
+    )
+    stdout = """
+      line 3, maze: asked for 4.00 mm, measured 3.73 mm
+        used trial 3 of 3: feed 0.042, kill 0.0615, spread 0.641 grew 3.98 mm maze
+      line 4, spots: asked for 4.00 mm, missed: it's too small to measure
+        used trial 6 of 6: feed 0.034, kill 0.0635, spread 0.444 grew 3.96 mm spots
+      stencil: 68.00 mm by 68.00 mm, or 340 by 340 pixels
+        cleaned away 0 specks under 2.00 mm
+
+      """
+    expect run_command("tile --out made") == CommandResult { exit_code: 0, stdout }
+  })
+}
