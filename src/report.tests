@@ -44,3 +44,37 @@ test "the measured width is reported, however far off it is" (
 ) {
   expect zone(grown_at(measured), lists_trials).contains("measured {length(measured)}")
 }
+
+test "the reason for having no width is true of each zone's own pixels" {
+  set_time_limit(120s)
+
+  // Dots of four sizes fall on ridges, between them and across their edges. The least have no
+  // pixel.
+  var text = "outline rectangle 0,0 30,30\nridge 4\nmaze everywhere\n"
+  for i in 0..100 {
+    text.add("maze circle {i % 10 * 3 + 1},{i / 10 * 3 + 1} {[0.01, 0.2, 0.5, 0.9][i % 4]}\n")
+  }
+
+  wanted = design.parse(text)
+  laid_out = sheet.lay_out(wanted)
+  made = piece.make(wanted, laid_out, 1)
+  var with_black = Set<Int>(), reasons = Set<Text>()
+  for at, place in laid_out.places.cells {
+    if place is :zone(number) and made.stencil.ridges.cells[at] { with_black.add(number) }
+  }
+
+  for number, grown in made.zones {
+    if grown.measured is not none { continue }
+
+    reason = if with_black.has(number) {
+      "it's too small to measure"
+    } else {
+      "no ridges are left to measure"
+    }
+
+    expect outcome(grown) == "missed: {reason}"
+    reasons.add(reason)
+  }
+
+  expect reasons.size == 2
+}
