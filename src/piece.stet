@@ -4,14 +4,15 @@ import ./develop
 import ./dish
 import ./gauge
 import ./patches
-import ./sheet { Sheet }
+import ./sheet { Place, Sheet }
 import ./stencil { Stencil }
 import ./trials { Choice, Look, Microns }
 
 pub data Piece { stencil: Stencil, zones: List<GrownZone> }
 
-// `measured` is the width of its ridges on the stencil, or none if it has no ridges.
-pub data GrownZone { line: Int, choice: Choice, measured: Microns? }
+// `has_ridges` is true if any of its pixels is black. `measured` is the width of its ridges on the
+// stencil, or none if no reading starts in it.
+pub data GrownZone { line: Int, choice: Choice, has_ridges: Bool, measured: Microns? }
 
 pub fn make(design: Design, sheet: Sheet, seed: Int) -> Piece {
   // Each wish has one zone, in order, whose trials were grown for that wish at this sheet's scale.
@@ -45,6 +46,11 @@ pub fn make(design: Design, sheet: Sheet, seed: Int) -> Piece {
     }
   }
 
+  // A zone is said to have ridges just if it has a black pixel.
+  claim every number, zone in result.zones {
+    zone.has_ridges == has_ridge_in(result.stencil.ridges.cells, sheet.places.cells, number)
+  }
+
   wishes = design.wishes()
   choices = choose_each(wishes, sheet.cell)
 
@@ -54,9 +60,11 @@ pub fn make(design: Design, sheet: Sheet, seed: Int) -> Piece {
   cut = stencil.cut(ridges, places, sheet.smallest_patch)
 
   widths = gauge.widths(cut.ridges, places, wishes.size)
+  has_ridges = zones_with_ridges(cut.ridges.cells, places.cells, wishes.size)
   zones = List.filled_by(wishes.size, number => GrownZone {
     line: wishes[number].0,
     choice: choices[number],
+    has_ridges: has_ridges[number],
     measured: widths[number].map(pixels => trials.microns(pixels, F64(sheet.pixel))),
   })
 
@@ -76,4 +84,23 @@ fn choose_each(wishes: [(Int, Look)], cell: Microns) -> List<Choice> {
   }
 
   choices
+}
+
+fn zones_with_ridges(ridges: [Bool], places: [Place], zones: Size) -> List<Bool> {
+  require ridges.size == places.size
+  claim result.size == zones
+  claim every number in 0..zones { result[number] == has_ridge_in(ridges, places, number) }
+
+  var has_ridges = List.filled(zones, false)
+  for at, place in places {
+    if ridges[at] and place is :zone(number) { has_ridges[number] = true }
+  }
+
+  has_ridges
+}
+
+spec fn has_ridge_in(ridges: [Bool], places: [Place], number: Int) -> Bool {
+  any at, place in places {
+    ridges.get(at) == true and place is :zone(each) and each == number
+  }
 }

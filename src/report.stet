@@ -78,7 +78,12 @@ fn stencil(cut: Stencil, pixel: Microns, speck: Microns) -> Text {
 fn length(microns: Microns) -> Text { "{millimeters(microns).to_fixed(2)} mm" }
 
 fn outcome(grown: GrownZone) -> Text {
-  measured = grown.measured else return "missed: no ridges are left to measure"
+  measured = grown.measured else {
+    if grown.has_ridges { return "missed: it's too small to measure" }
+
+    return "missed: no ridges are left to measure"
+  }
+
   wished = grown.choice.wish.width
   off = (measured - wished).abs()
   if off * 100 <= wished * tolerance_percent { return "measured {length(measured)}" }
