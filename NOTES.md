@@ -12,6 +12,7 @@ None.
 6. The same design and seed always give me the same pictures.
 7. The pictures in my folder are all of one piece, even after a run that failed.
 8. A zone that can't be seen never changes my pictures.
+9. A run changes no file but its three pictures and their drafts.
 
 ## Other rules
 - In choosing the closest trial, pattern comes before width: a trial that grew the wished pattern beats any that didn't, and then the nearest width wins. A tie goes to the earlier trial.

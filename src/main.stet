@@ -40,6 +40,18 @@ claim never uses files except [
   io.rename,
 ]
 
+// Only `pictures.save` changes a file, and its own claims say which. It's given the user's folder,
+// and no other folder is made.
+claim never uses files except [files.read, io.make_folders, pictures.save]
+
+claim before pictures.save(folder, _, _, _) {
+  any cli.read<Options>(_, _, _, _, _) returned options { identical(folder, options.out.path()) }
+}
+
+claim before io.make_folders(folder, _) {
+  any cli.read<Options>(_, _, _, _, _) returned options { identical(folder, options.out.path()) }
+}
+
 // One piece is made, from nothing but the design's text and the seed.
 claim before piece.make(wanted, laid_out, seed) {
   piece.make never called

@@ -48,9 +48,11 @@ test "a wrong command line or a missing design exits with 2" with scenarios {
 
 test "a picture never replaces the design" with scenarios {
   with_tool(() => {
-    write_file("stencil.ppm", coaster)
-    expect run_command("stencil.ppm --out .")
-      == CommandResult { exit_code: 2, stderr: "coral: stencil.ppm would replace the design\n" }
+    picture = each("stencil.ppm", "stencil.svg", "preview.ppm")
+    name = each("{picture}", ".{picture}.new")
+    write_file(name, coaster)
+    expect run_command("{name} --out .")
+      == CommandResult { exit_code: 2, stderr: "coral: {name} would replace the design\n" }
   })
 }
 
@@ -86,4 +88,36 @@ test "a zone that lies wholly on a ridge is too small to measure" with scenarios
       """
     expect run_command("tile --out made") == CommandResult { exit_code: 0, stdout }
   })
+}
+
+test "a run leaves every other file as it was, even a design beside its pictures" with scenarios {
+  set_time_limit(120s)
+  with_tool(() => {
+    write_file("out/tile.coral", "outline rectangle 0,0 60,60\nridge 4\nmaze everywhere\n")
+    for path in [
+      "stencil.ppm", "out/notes", "out/.notes.new", "out/old/stencil.ppm", "out/stencil.ppm.bak",
+    ] {
+      write_file(path, path)
+    }
+
+    stdout = """
+      line 3, maze: asked for 4.00 mm, measured 3.71 mm
+        used trial 3 of 3: feed 0.042, kill 0.0615, spread 0.641 grew 3.98 mm maze
+      stencil: 68.00 mm by 68.00 mm, or 340 by 340 pixels
+        cleaned away 0 specks under 2.00 mm
+
+      """
+    before = other_files()
+    for options in ["", " --seed 2"] {
+      expect run_command("out/tile.coral --out out{options}")
+        == CommandResult { exit_code: 0, stdout }
+      expect other_files() == before
+    }
+  })
+}
+
+fn other_files() -> Map<Text, List<u8>> {
+  var files = main_host().edit_disk((edit disk) => copy disk.files)
+  files.retain((path, _) => path is not "out/stencil.ppm" | "out/stencil.svg" | "out/preview.ppm")
+  files
 }

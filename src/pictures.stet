@@ -9,9 +9,32 @@ fn draft_name(name: Str) -> Text { ".{name}.new" }
 // Every file that saving may replace.
 pub fn replaced_names() -> List<Text> { names.flat_map(name => ["{name}", draft_name(name)]) }
 
+// The three pictures and their drafts, spelled out so that a change to `names` doesn't add to them.
+pub spec fn may_change(path: Path, folder: Path) -> Bool {
+  identical(path, in_folder(folder, "stencil.ppm"))
+    or identical(path, in_folder(folder, "stencil.svg"))
+    or identical(path, in_folder(folder, "preview.ppm"))
+    or identical(path, in_folder(folder, ".stencil.ppm.new"))
+    or identical(path, in_folder(folder, ".stencil.svg.new"))
+    or identical(path, in_folder(folder, ".preview.ppm.new"))
+}
+
+fn in_folder(folder: Path, name: Str) -> Path { "{folder}/{name}" }
+
+fn as_folder(folder: Path) -> Path { "{folder}/" }
+
 pub fn save(folder: Path, stencil_ppm: [u8], stencil_svg: [u8], preview_ppm: [u8]) {
   // No picture is put in place until all three have been written.
   claim before io.rename(_, _, _) { io.stage.calls.size == 3 and io.stage never failed }
+
+  // No other file is removed, renamed, written or made.
+  claim before io.remove(path, _) { may_change(path, folder) }
+  claim before io.rename(from, to, _) { may_change(from, folder) and may_change(to, folder) }
+  claim before io.open_to_write(path, _, _) { may_change(path, folder) }
+  claim before io.stage(_, _, at, _) { may_change(at, folder) }
+
+  // A lock makes a file, unless its path ends in a slash.
+  claim before io.lock(path, _, _) { identical(path, as_folder(folder)) }
 
   // Runs take turns, on any disk that has locks.
   _lock: io.Lock? = some(io.lock("{folder}/")) catch io.Error { reason: :unsupported, .. } { none }
