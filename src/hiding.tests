@@ -29,6 +29,14 @@ table Fineness | ridge: F64 {
 
 type Hiding = off_the_piece | under_its_twin | under_two_halves(seam: Coordinate)
 
+fn may_have_no_width(area: Figure) -> Bool {
+  area is :polygon(_) or (area is :rectangle(a, b) and (a.0 == b.0 or a.1 == b.1))
+}
+
+fn is_hidden_alone(outline: Figure, area: Figure) -> Bool {
+  outcome_of("outline {outline.words()}\nmaze {area.words()} ridge 4") is :refused(_)
+}
+
 test "a zone that's off the piece or covered is as good as a comment" (
   outline: Figure,
   area: Figure,
@@ -49,7 +57,17 @@ test "a zone that's off the piece or covered is as good as a comment" (
 
   below = "outline {outline.words()}\nridge 4\nmaze everywhere"
   expect_hidden(below, "spots {words} ridge {fineness.ridge}", above)
-  expect_hidden(below, "bare {words}", above)
+
+  // A bare line counts even with no width. Its twin is then too small to show, and covers nothing.
+  is_twin_a_scrap = hiding is :under_its_twin
+    and not is_cover_bare
+    and may_have_no_width(area)
+    and is_hidden_alone(outline, area)
+  if is_twin_a_scrap {
+    expect_hidden("{below}\nbare {words}", above, "")
+  } else {
+    expect_hidden(below, "bare {words}", above)
+  }
 }
 
 // From a millimeter to ten meters for each unit of a radius.
@@ -124,4 +142,10 @@ test "if every zone is hidden nothing grows, unless it's the outline that has no
   roomless = each("circle 0,0 0", "polygon 0,0 5,5 9,9", "rectangle 0,0 60,0.4")
   expect outcome_of("outline {roomless}\n{each(zones, "maze everywhere ridge 4")}")
     == :refused("the outline has no room inside it")
+}
+
+test "a bare line with no width still shows, even under a zone that has none either" {
+  line = "rectangle 30,0 30,60"
+  wanted = design.parse(maze_tile + "bare {line}\nspots {line}")
+  expect wanted.zones.map(zone => zone.line) == [3, 4] and wanted.hidden.size == 1
 }
