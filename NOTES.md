@@ -6,13 +6,15 @@ None.
 ## Rules that must always hold
 1. Nothing grows outside my outline, or where I asked for bare surface, however thin it is, and that leaves no speck.
 2. My stencil has exactly two colors: black for a ridge, and white for everything else.
-3. My stencil has no speck, of either color, below the size that I chose.
+3. My stencil has no speck, of either color, below the size that I chose, whether it's flat or joined.
 4. Each zone is grown with the settings of the trial that came closest to my wish.
 5. The width that I'm told is the one measured on my stencil, and I'm told it even when it misses.
 6. The same design and seed always give me the same pictures.
 7. The pictures in my folder are all of one piece, even after a run that failed.
 8. A zone that can't be seen never changes my pictures.
 9. A run changes no file but its three pictures and their drafts.
+10. The pattern meets itself across every seam, except where a speck was cleaned away or the surface is bare.
+11. Joining changes nothing in a design without `join`: not its pictures, its report or its speed.
 
 ## Other rules
 - In choosing the closest trial, pattern comes before width: a trial that grew the wished pattern beats any that didn't, and then the nearest width wins. A tie goes to the earlier trial.
@@ -21,7 +23,7 @@ None.
 - Ridges run on across the border between two zones, and a reading counts for the zone that it starts in. The report judges only widths, so a strip too narrow for spots can pass on the maze ridges that cross it.
 - A zone's width is the mean of the middle half of many caliper readings across its ridges, so single ridges vary around it. It's called a miss if it's more than 10% from the wish.
 - Each wish tries three recipes, and adjusts their spread for up to five rounds, until one is within 1%. Zones with the same wish share their trials, and the seed doesn't change them. Bare zones need no trials, and aren't in the report.
-- A maze grows a ridge along the outline and around bare zones, like a frame. It's about a fifth narrower than the rest, so a thin strip of maze misses. Spots have no frame, and a part that's no more than about two spots across may grow none.
+- A maze grows a ridge along the outline, except at a seam, and around bare zones, like a frame. It's about a fifth narrower than the rest, so a thin strip of maze misses. Spots have no frame, and a part that's no more than about two spots across may grow none.
 - A part that's cut off by bare surface or by the outline grows too. If it ends up empty, it gets a new seed in its middle, and the whole piece grows a quarter longer, up to eight times.
 - Readings start on a ridge's edge, so a zone can have black pixels and no reading, as when it lies wholly on one ridge. It's reported as "too small to measure". One with no black pixel is told that "no ridges are left to measure", even if it isn't hidden but is too thin to have a pixel.
 - A hidden zone covers nothing, but its line must still be free of mistakes. If every zone is hidden, the outline is said to have no room when it's nowhere two and a half pixels thick, going by the widest ridge.
@@ -35,3 +37,8 @@ None.
 - Old pictures are only replaced once all three new ones have been written, so a full disk or a write-protected picture leaves them as they were. A kill or a failure just then may leave fewer than three, and hidden `.NAME.new` files, which the next save clears away. Runs that save to one folder take turns, if its disk has locks.
 - A pixel is a twentieth of the narrowest ridge that isn't hidden, and at most 0.2 mm. The pictures have a margin of that ridge's width.
 - A ridge is at least 0.1 mm, and no number in a design is beyond 100,000. So that memory doesn't run out, pictures of over 64 million pixels are refused, which is about 1.2 m square with 3 mm ridges.
+- A `join` that doesn't suit the outline, or whose edges are too close, is reported on the `join` line. Edges that are exactly four ridge widths apart are accepted, and `join sides` doesn't limit a rectangle's height.
+- The seams only count if a maze or spots zone has a pixel within half of the narrowest ridge of a joined edge. Otherwise `join` just adds its line to the report.
+- A part that lies across a seam is one part, so it gets one new seed if it's empty.
+- Each piece that a seam cuts off and that's cleaned away counts as one speck, and a pinhole across a seam counts as one. White that reaches an edge that isn't joined is no pinhole, unless that edge is a fan's inner arc and its whole circle is smaller than a speck.
+- A caliper reading carries on across a seam, and the hairline counts as the color beside it.
