@@ -2,6 +2,7 @@
 import vectors { vec2 }
 import ./gauge { Pattern }
 import ./hiding
+import ./joint { Joining, Joint }
 import ./sheet
 import ./shape { Point, Shape }
 import ./trials { Look, Microns }
@@ -11,6 +12,7 @@ import ./trials { Look, Microns }
 // wish, in `hidden`, for the report.
 pub data Design {
   outline: Shape,
+  joint: Joint?,
   zones: List<Zone>,
   narrowest_ridge: Microns,
   speck: Microns,
@@ -49,14 +51,21 @@ const min_ridge_millimeters = 0.1
 // In degrees, with room for the rounding of two decimals that are exactly 360 apart.
 const full_turn = 360.0 + 1e-9
 
+// Joined edges are at least this many of the widest ridges apart, give or take the rounding of
+// decimals, in millimeters.
+const min_ridges_between_seams = 4
+const rounding = 1e-9
+
 // What the lines have said so far. A zone's width waits for the `ridge` line, which may come later.
 data Draft {
   outline: Shape? = none,
+  join: JoinLine? = none,
   ridge: Microns? = none,
   speck: Microns? = none,
   marks: List<Mark> = [],
 }
 
+data JoinLine { line: Int, joining: Joining }
 data Mark { line: Int, pattern: Pattern?, ridge: Microns?, area: Shape? }
 
 pub fn parse(text: Str) -> Design {
@@ -76,9 +85,29 @@ pub fn parse(text: Str) -> Design {
     if shows { zones.push(zone) } else if zone.wish is some(wish) { hidden.push((zone.line, wish)) }
   }
 
-  narrowest_ridge = zones.filter_map(zone => zone.wish?.width).min()
+  widths = zones.filter_map(zone => zone.wish?.width)
+  (some(narrowest_ridge), some(widest_ridge)) = (widths.min(), widths.max())
     else fail Mistake { line: none, message: why_nothing_grows(outline, hidden) }
-  Design { outline, zones, narrowest_ridge, speck: draft.speck else narrowest_ridge / 2, hidden }
+  joint = draft.join.map(join => finish_joint(join, outline, widest_ridge))
+  speck = draft.speck else narrowest_ridge / 2
+  Design { outline, joint, zones, narrowest_ridge, speck, hidden }
+}
+
+fn finish_joint(join: JoinLine, outline: Shape, widest_ridge: Microns) -> Joint {
+  joint = Joint.of(outline, join.joining) else fail Mistake {
+    line: join.line,
+    message: "`join sides` needs a rectangle or a fan as its outline, and `join all` a rectangle",
+  }
+
+  needed = F64(min_ridges_between_seams) * sheet.millimeters(widest_ridge)
+  if joint.least_span() < needed - rounding {
+    fail Mistake {
+      line: join.line,
+      message: "the joined edges are too close: they have to be {min_ridges_between_seams} ridge widths apart, which is {needed} mm",
+    }
+  }
+
+  joint
 }
 
 fn why_nothing_grows(outline: Shape, hidden: [(Int, Look)]) -> Text {
@@ -103,6 +132,8 @@ fn Draft.read(edit self, words: [Str], line: Int) {
   rest = words[1..]
   if keyword == "outline" {
     set_once(edit @outline, read_shape(rest), keyword)
+  } else if keyword == "join" {
+    set_once(edit @join, JoinLine { line, joining: read_joining(rest) }, keyword)
   } else if keyword == "ridge" {
     set_once(edit @ridge, read_ridge(rest), keyword)
   } else if keyword == "speck" {
@@ -116,7 +147,9 @@ fn Draft.read(edit self, words: [Str], line: Int) {
     ridge: Microns? = if end < rest.size { read_ridge(rest[end + 1..]) } else { none }
     @marks.push(Mark { line, pattern, ridge, area: read_area(rest[..end]) })
   } else {
-    fail BadLine { message: "expected outline, ridge, speck, maze, spots or bare, not `{keyword}`" }
+    fail BadLine {
+      message: "expected outline, join, ridge, speck, maze, spots or bare, not `{keyword}`",
+    }
   }
 }
 
@@ -126,6 +159,12 @@ fn set_once<T>(edit setting: T?, take value: T, keyword: Str) {
   }
 
   setting = value
+}
+
+fn read_joining(words: [Str]) -> Joining {
+  if words is [word] and Joining.from_name(word) is some(joining) { return joining }
+
+  fail BadLine { message: "expected `join sides` or `join all`" }
 }
 
 fn read_ridge(words: [Str]) -> Microns {

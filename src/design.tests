@@ -73,3 +73,46 @@ test "from any start, a fan may sweep from nothing to a full turn, and no furthe
     }
   }
 }
+
+test "a `join` line may be anywhere, but only once, and with no other words" {
+  tile = "outline rectangle 30,20 0,0\nmaze everywhere ridge 3\n"
+  (low, high) = (vec2(0.0, 0.0), vec2(30.0, 20.0))
+  expect parse(tile).joint is none
+  expect parse("join all\n{tile}").joint == :tile(low, high)
+  expect parse("{tile}join sides  # a mug").joint == :cylinder(low, high)
+  expect mistake_in("join sides\n{tile}join {each("sides", "all")}")
+    == "4: there's already a line for `join`"
+  expect mistake_in("{tile}join {each("", "top", "sides all", "all 2")}")
+    == "3: expected `join sides` or `join all`"
+}
+
+test "only a rectangle or a fan's sides can be joined" {
+  (outline, joining) = each(
+    ("fan 0,0 70 170 -60 60", "all"),
+    ("polygon 0,0 60,0 60,60 0,60", "sides"),
+    ("ring 0,0 70 170", "sides"),
+    ("circle 0,0 70", "all"),
+    ("curve 0,0 60,0 60,60", "sides"),
+  )
+  expect mistake_in("outline {outline}\njoin {joining}\nridge 3\nmaze everywhere")
+    == "2: `join sides` needs a rectangle or a fan as its outline, and `join all` a rectangle"
+}
+
+test "joined edges are four of the widest ridges that show apart, or more" {
+  zones = "maze everywhere ridge 3\nspots circle 9,9 90 ridge 9\nmaze circle 9,9 99 ridge 5"
+  too_close =
+    "2: the joined edges are too close: they have to be 4 ridge widths apart, which is 20 mm"
+  for (outline, joining, expected) in [
+    ("rectangle 0,0 100,19.9", "all", too_close),
+    ("rectangle 0,0 19.9999,100", "all", too_close),
+    ("rectangle 0,0 19.9,100", "sides", too_close),
+    ("rectangle 0,0 100,19.9", "sides", "none"),
+    ("rectangle 12.3,12.3 32.3,32.3", "all", "none"),
+    ("fan 0,0 19.09 100 -30 30", "sides", too_close),
+    ("fan 0,0 19.1 100 -30 30", "sides", "none"),
+    ("fan 0,0 0 100 0 360", "sides", too_close),
+  ] {
+    expect (outline, mistake_in("outline {outline}\njoin {joining}\n{zones}"))
+      == (outline, expected)
+  }
+}

@@ -121,3 +121,100 @@ fn other_files() -> Map<Text, List<u8>> {
   files.retain((path, _) => path is not "out/stencil.ppm" | "out/stencil.svg" | "out/preview.ppm")
   files
 }
+
+fn run_design(text: Str) -> CommandResult {
+  write_file("design.coral", text)
+  run_command("design.coral --out out")
+}
+
+// No zone comes near the seam, so the pictures have to be as they are without the `join` line.
+fn expect_only_a_last_line(text: Str, stdout: Text) {
+  expect run_design(text) == CommandResult { exit_code: 0, stdout }
+  joined = pictures.names.map(name => read_file_bytes("out/{name}"))
+  expect run_design(text.replace("join", "#")).exit_code == 0
+  expect pictures.names.map(name => read_file_bytes("out/{name}")) == joined
+}
+
+test "a joined fan is reported as a bowl" with scenarios {
+  set_time_limit(120s)
+  with_tool(() => {
+    text = "outline fan 0,0 70 170 -60 60\njoin sides\nridge 3\nmaze circle 0,-120 40\n"
+    stdout = """
+      line 4, maze: asked for 3.00 mm, measured 2.90 mm
+        used trial 3 of 3: feed 0.042, kill 0.0615, spread 0.640 grew 2.98 mm maze
+      stencil: 300.45 mm by 141.00 mm, or 2003 by 940 pixels
+        cleaned away 0 specks under 1.50 mm
+      joined: a bowl 113.33 mm across at one end, 46.67 mm at the other, and 94.28 mm tall
+
+      """
+    expect_only_a_last_line(text, stdout)
+  })
+}
+
+test "a rectangle with joined sides is reported as a cylinder, whatever a hidden zone asks for"
+    with scenarios {
+  set_time_limit(120s)
+  with_tool(() => {
+    text = "outline rectangle 0,0 240,90\njoin sides\nridge 4\nspots rectangle 20,0 220,90\nmaze circle 400,45 10 ridge 70\n"
+    stdout = """
+      line 4, spots: asked for 4.00 mm, measured 3.98 mm
+        used trial 6 of 6: feed 0.034, kill 0.0635, spread 0.444 grew 3.96 mm spots
+      line 5, maze: asked for 70.00 mm, missed: it's outside the outline, under later zones or too small to show
+      stencil: 248.00 mm by 98.00 mm, or 1240 by 490 pixels
+        cleaned away 0 specks under 2.00 mm
+      joined: a cylinder 76.39 mm across, and 90.00 mm tall
+
+      """
+    expect_only_a_last_line(text, stdout)
+  })
+}
+
+test "a rectangle with all its edges joined is reported as a tile" with scenarios {
+  set_time_limit(120s)
+  with_tool(() => {
+    text = "join all\noutline rectangle 110,90 10,10\nridge 3\nmaze circle 60,50 32\n"
+    stdout = """
+      line 4, maze: asked for 3.00 mm, measured 2.88 mm
+        used trial 3 of 3: feed 0.042, kill 0.0615, spread 0.640 grew 2.98 mm maze
+      stencil: 106.05 mm by 86.10 mm, or 707 by 574 pixels
+        cleaned away 0 specks under 1.50 mm
+      joined: a tile that repeats every 100.00 mm across and 80.00 mm down
+
+      """
+    expect_only_a_last_line(text, stdout)
+  })
+}
+
+test "edges that are just four ridges apart are joined" with scenarios {
+  set_time_limit(120s)
+  with_tool(() => {
+    text = "outline rectangle 0,0 16,60\njoin sides\nridge 4\nmaze rectangle 4.5,0 11.5,60\n"
+    stdout = """
+      line 4, maze: asked for 4.00 mm, measured 7.00 mm, missed: 3.00 mm too wide
+        used trial 3 of 3: feed 0.042, kill 0.0615, spread 0.641 grew 3.98 mm maze
+      stencil: 24.00 mm by 68.00 mm, or 120 by 340 pixels
+        cleaned away 0 specks under 2.00 mm
+      joined: a cylinder 5.09 mm across, and 60.00 mm tall
+
+      """
+    expect_only_a_last_line(text, stdout)
+  })
+}
+
+test "a `join` that can't be made exits with 1, names its line and saves nothing" with scenarios {
+  with_tool(() => {
+    (text, reason) = each(
+      (
+        "outline rectangle 0,0 100,19.9\njoin all\nmaze everywhere ridge 3\nspots circle 50,10 8 ridge 5\n",
+        "too close",
+      ),
+      ("outline fan 0,0 11 100 -30 30\njoin sides\nridge 3\nmaze everywhere\n", "too close"),
+      ("outline fan 0,0 70 170 -60 60\njoin all\nridge 3\nmaze everywhere\n", "rectangle"),
+      ("outline polygon 0,0 60,0 60,60 0,60\njoin sides\nridge 3\nmaze everywhere\n", "rectangle"),
+    )
+    result = run_design(text)
+    expect result.exit_code == 1 and result.stdout == ""
+    expect result.stderr.starts_with("coral: line 2: ") and result.stderr.contains(reason)
+    for name in pictures.names { expect read_file_bytes("out/{name}") is none }
+  })
+}

@@ -1,5 +1,7 @@
 // Tells the artist what each zone asked for, and what it got.
+import math { pi }
 import ./design { Design }
+import ./joint { Joint }
 import ./piece { GrownZone, Piece }
 import ./sheet { millimeters }
 import ./stencil { Stencil }
@@ -16,7 +18,9 @@ pub fn whole(wanted: Design, made: Piece, pixel: Microns, lists_trials: Bool) ->
 
   var text = ""
   for entry in entries(made, wanted.hidden, lists_trials) { text.add(entry.text) }
-  text + stencil(made.stencil, pixel, wanted.speck)
+  text.add(stencil(made.stencil, pixel, wanted.speck))
+  if wanted.joint is some(joint) { text.add("joined: {joined_piece(joint)}\n") }
+  text
 }
 
 data Entry { line: Int, text: Text }
@@ -75,7 +79,25 @@ fn stencil(cut: Stencil, pixel: Microns, speck: Microns) -> Text {
     + "  cleaned away {cut.specks.with_noun("speck", "specks")} under {length(speck)}\n"
 }
 
-fn length(microns: Microns) -> Text { "{millimeters(microns).to_fixed(2)} mm" }
+fn joined_piece(joint: Joint) -> Text {
+  match joint {
+    :cylinder(low, high) =>
+      "a cylinder {in_mm((high.x - low.x) / pi)} across, and {in_mm(high.y - low.y)} tall"
+    :tile(low, high) =>
+      "a tile that repeats every {in_mm(high.x - low.x)} across and {in_mm(high.y - low.y)} down"
+    :bowl(fan) => {
+      // A full turn may be a little over, by rounding.
+      turns = min((fan.to - fan.from) / 360.0, 1.0)
+      (rim, foot) = (2.0 * fan.outer * turns, 2.0 * fan.inner * turns)
+      height = (fan.outer - fan.inner) * (1.0 - turns * turns).sqrt()
+      "a bowl {in_mm(rim)} across at one end, {in_mm(foot)} at the other, and {in_mm(height)} tall"
+    }
+  }
+}
+
+fn length(microns: Microns) -> Text { in_mm(millimeters(microns)) }
+
+fn in_mm(size: F64) -> Text { "{size.to_fixed(2)} mm" }
 
 fn outcome(grown: GrownZone) -> Text {
   measured = grown.measured else {

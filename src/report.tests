@@ -78,3 +78,10 @@ test "the reason for having no width is true of each zone's own pixels" {
 
   expect reasons.size == 2
 }
+
+test "a fan of a full turn lies flat, however its angles round" {
+  angles = each("0 360", "-127.98 232.02", "152.07 512.07", "0 360.0000000005")
+  wanted = design.parse("outline fan 0,0 10 30 {angles}\njoin sides\nmaze everywhere ridge 3")
+  expect wanted.joint.map(joined_piece)
+    == "a bowl 60.00 mm across at one end, 20.00 mm at the other, and 0.00 mm tall"
+}

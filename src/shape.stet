@@ -6,7 +6,15 @@ pub type Point = vectors.Vec2<F64>
 
 // Closed loops of straight edges. A point is inside if an odd number of loops surround it.
 // `is_round` says that the edges stand in for arcs or curves.
-pub type Shape { loops: List<List<Point>>, pub readonly is_round: Bool }
+pub type Shape {
+  loops: List<List<Point>>,
+  pub readonly is_round: Bool,
+  pub readonly form: Form = :other,
+}
+
+// What a shape was drawn as, if it's one whose edges can be joined.
+pub type Form = rectangle | fan(Fan) | other
+pub data Fan { center: Point, inner: F64, outer: F64, from: F64, to: F64 }
 
 // A grid laid over the page: its top left corner, and the side of one of its squares.
 pub data Frame { origin: Point, pitch: F64 }
@@ -22,7 +30,9 @@ pub fn polygon(corners: [Point]) -> Shape { Shape { loops: [copy corners], is_ro
 
 fn round(take loops: List<List<Point>>) -> Shape { Shape { loops, is_round: true } }
 
-pub fn rectangle(a: Point, b: Point) -> Shape { polygon([a, vec2(b.x, a.y), b, vec2(a.x, b.y)]) }
+pub fn rectangle(a: Point, b: Point) -> Shape {
+  Shape { ..polygon([a, vec2(b.x, a.y), b, vec2(a.x, b.y)]), form: :rectangle }
+}
 
 pub fn circle(center: Point, radius: F64) -> Shape { round([arc(center, radius, 0.0, 360.0)]) }
 
@@ -32,7 +42,8 @@ pub fn ring(center: Point, inner: F64, outer: F64) -> Shape {
 
 // Part of a ring, such as the wall of a bowl laid flat.
 pub fn fan(center: Point, inner: F64, outer: F64, from: F64, to: F64) -> Shape {
-  round([arc(center, outer, from, to) + arc(center, inner, to, from)])
+  corners = arc(center, outer, from, to) + arc(center, inner, to, from)
+  Shape { ..round([corners]), form: :fan(Fan { center, inner, outer, from, to }) }
 }
 
 // A smooth loop that passes through each point (a Catmull-Rom spline).
