@@ -3,6 +3,7 @@
 import random
 import ./grid { Grid }
 import ./rooms
+import ./wrap { Stitch, Wrap }
 
 // The settings of one zone.
 pub data Chemistry {
@@ -51,7 +52,8 @@ pub type Plan = Grid<u32?>
 data Rates { feed: List<F32>, loss: List<F32>, spread: List<F32> }
 
 // Returns the amount of coral in each cell, once it has grown. The outermost cells must be walls.
-pub fn grow(plan: Plan, chemistries: [Chemistry], seed: Int) -> Grid<F32> {
+// A joined piece gives the `wrap` that its plan is from.
+pub fn grow(plan: Plan, chemistries: [Chemistry], seed: Int, wrap: Wrap? = none) -> Grid<F32> {
   require has_outer_wall(plan)
 
   // At every step, each cell has the rates of its own zone's chemistry, and a wall has none.
@@ -67,7 +69,7 @@ pub fn grow(plan: Plan, chemistries: [Chemistry], seed: Int) -> Grid<F32> {
   }
 
   var amounts = sow(plan, chemistries, seed)
-  advance(edit amounts, rates, plan.width, step_time, growing_time)
+  advance(edit amounts, rates, plan, wrap, step_time, growing_time)
 
   var last_seeds = List<Size>()
   for _ in 0..max_resowings {
@@ -76,19 +78,54 @@ pub fn grow(plan: Plan, chemistries: [Chemistry], seed: Int) -> Grid<F32> {
     if seeds == last_seeds { break }  // Any rooms that are left are too small for coral to live in.
 
     (amounts, last_seeds) = (resown, seeds)
-    advance(edit amounts, rates, plan.width, step_time, regrowing_time)
+    advance(edit amounts, rates, plan, wrap, step_time, regrowing_time)
   }
 
   Grid.filled_by(plan.width, plan.height, (x, y) => amounts[coral_index(y * plan.width + x, plan)])
 }
 
-fn advance(edit amounts: List<F32>, rates: Rates, width: Size, step_time: F64, time: F64) {
+fn advance(
+  edit amounts: List<F32>,
+  rates: Rates,
+  plan: Plan,
+  wrap: Wrap?,
+  step_time: F64,
+  time: F64,
+) {
   steps = (time / step_time).to_int() else panic("a spread is a finite number")
   var next = copy amounts
   for _ in 0..steps {
-    step(amounts, rates, width, F32(step_time), edit next)
+    step(amounts, rates, plan.width, F32(step_time), edit next)
+    if wrap is some(joined) { sew(joined.stitches, plan, edit next) }
     swap(edit amounts, edit next)
   }
+}
+
+// Gives each cell of the fringe the amounts on the other side of its seam. A blend near the seam
+// reads the fringe too, which has taken the step like any other cell, and so isn't a step behind.
+fn sew(stitches: [Stitch], plan: Plan, edit amounts: [F32]) {
+  blends = stitches.map(stitch => {
+    corner = food_index(stitch.corner, plan)
+    (blend(stitch, amounts[corner..], plan), blend(stitch, amounts[corner + plan.width..], plan))
+  })
+
+  for i, (food, coral) in blends {
+    at = food_index(stitches[i].cell, plan)
+    amounts[at] = food
+    amounts[at + plan.width] = if coral < trace_of_coral { 0.0 } else { coral }
+  }
+}
+
+// `amounts` starts at the stitch's corner.
+fn blend(stitch: Stitch, amounts: [F32], plan: Plan) -> F32 {
+  var total: F32 = 0.0
+  for y, weight in stitch.down {
+    (row, across) = (amounts[2 * y * plan.width..][..4], stitch.across)
+    total += weight
+      * (across[0] * row[0] + across[1] * row[1] + across[2] * row[2] + across[3] * row[3])
+  }
+
+  total
 }
 
 // A longer step than this would overshoot, and the amounts would blow up.

@@ -1,8 +1,9 @@
 // Takes a design through its trials and its growing, to a stencil that has been measured.
 import ./design { Design }
 import ./develop
-import ./dish
+import ./dish { Chemistry }
 import ./gauge
+import ./grid { Grid }
 import ./patches
 import ./sheet { Place, Sheet }
 import ./stencil { Stencil }
@@ -27,9 +28,16 @@ pub fn make(design: Design, sheet: Sheet, seed: Int) -> Piece {
   // The stencil is the one that grows from the trial that each zone names.
   claim if succeeds {
     named = result.zones.map(zone => zone.choice.trials[zone.choice.chosen].chemistry)
-    coral = dish.grow(sheet.plan, named, seed)
+    (width, height) = (sheet.places.width, sheet.places.height)
     scale = F64(sheet.pixel) / F64(sheet.cell)
-    ridges = develop.ridges(coral, sheet.places.width, sheet.places.height, scale)
+    ridges = match sheet.joined {
+      none => develop.ridges(dish.grow(sheet.plan, named, seed), width, height, scale)
+      some(joined) => {
+        coral = dish.grow(joined.wrap.plan, named, seed, joined.wrap)
+        develop.joined_ridges(coral, joined.wrap.seams, width, height, scale)
+      }
+    }
+
     identical(result.stencil, stencil.cut(ridges, sheet.places, sheet.smallest_patch))
   }
 
@@ -55,8 +63,7 @@ pub fn make(design: Design, sheet: Sheet, seed: Int) -> Piece {
   choices = choose_each(wishes, sheet.cell)
 
   places = sheet.places
-  coral = dish.grow(sheet.plan, choices.map(choice => choice.trial().chemistry), seed)
-  ridges = develop.ridges(coral, places.width, places.height, F64(sheet.pixel) / F64(sheet.cell))
+  ridges = grow_ridges(sheet, choices.map(choice => choice.trial().chemistry), seed)
   cut = stencil.cut(ridges, places, sheet.smallest_patch)
 
   widths = gauge.widths(cut.ridges, places, wishes.size)
@@ -69,6 +76,15 @@ pub fn make(design: Design, sheet: Sheet, seed: Int) -> Piece {
   })
 
   Piece { stencil: cut, zones }
+}
+
+fn grow_ridges(sheet: Sheet, chemistries: [Chemistry], seed: Int) -> Grid<Bool> {
+  (width, height) = (sheet.places.width, sheet.places.height)
+  scale = F64(sheet.pixel) / F64(sheet.cell)
+  joined = sheet.joined
+    else return develop.ridges(dish.grow(sheet.plan, chemistries, seed), width, height, scale)
+  coral = dish.grow(joined.wrap.plan, chemistries, seed, joined.wrap)
+  develop.joined_ridges(coral, joined.wrap.seams, width, height, scale)
 }
 
 // Zones with the same wish share their trials.

@@ -100,7 +100,7 @@ pub fn Shape.each_edge(self, visit: fn(Point, Point)) {
 }
 
 // Converts to the grid's own units, in which the center of square (x, y) is at (x, y).
-fn Frame.locate(self, point: Point) -> Point {
+pub fn Frame.locate(self, point: Point) -> Point {
   (point - @origin).scale(1.0 / @pitch) - vec2(0.5, 0.5)
 }
 

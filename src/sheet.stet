@@ -5,8 +5,10 @@ import ./design { Design, Mistake, Zone, growing_count, has_bare_zone }
 import ./dish
 import ./grid { Grid }
 import ./hiding
+import ./seams { Seams, center_of }
 import ./shape { Frame, Point, Shape, Span, covers }
 import ./trials { Microns }
+import ./wrap { Wrap }
 
 // A zone's number is its position in the design's `wishes`.
 pub type Place = outside | bare | zone(u32)
@@ -20,7 +22,12 @@ pub data Sheet {
   places: Grid<Place>,
   // The fewest pixels that a patch can have and not be a speck.
   smallest_patch: Size,
+  // This is none unless the design is joined, and something grows at a seam.
+  joined: Joined?,
 }
+
+// `wrap` is for the cells, and `seams` for the pixels.
+pub data Joined { wrap: Wrap, seams: Seams }
 
 // Both grids are sized by the narrowest ridge, but pixels are never coarse enough to see in print.
 const cells_per_ridge = 6
@@ -89,14 +96,30 @@ pub fn lay_out(design: Design) -> Sheet {
 
   cell_frame = Frame { origin, pitch: millimeters(cell) }
   cells = paint(design, cell_frame, squares_across(size.x, cell), squares_across(size.y, cell))
-  Sheet {
-    origin,
-    cell,
-    plan: cells.map(place => place.zone_number()),
-    pixel,
-    places,
-    smallest_patch,
+  plan = cells.map(place => place.zone_number())
+  var joined: Joined? = none
+  if design.joint is some(joint) {
+    seams = Seams.of(joint, pixel_frame)
+    if grows_near(seams, places, 0.5 * F64(design.narrowest_ridge) / F64(pixel)) {
+      joined = Joined { wrap: Wrap.of(Seams.of(joint, cell_frame), plan), seams }
+    }
   }
+
+  Sheet { origin, cell, plan, pixel, places, smallest_patch, joined }
+}
+
+// Whether a zone has a pixel within `reach` pixels of a joined edge.
+fn grows_near(seams: Seams, places: Grid<Place>, reach: F64) -> Bool {
+  edges = seams.joined_edges()
+  for at, place in places.cells {
+    center = center_of(at % places.width, at / places.width)
+    if place is :zone(_)
+        and edges.any(edge => edge.is_near(center, reach) and edge.depth(center) > 0.0) {
+      return true
+    }
+  }
+
+  false
 }
 
 fn widen_outside(edit places: Grid<Place>, outline: Shape, frame: Frame) {

@@ -1,0 +1,27 @@
+import ./design
+import ./dish { Chemistry }
+import ./joined { awkward }
+import ./sheet
+
+const maze = Chemistry { feed: 0.042, kill: 0.0615, spread: 0.64, wall_food: 1.0 }
+
+test "coral crosses a seam, and is the same on both sides of it" {
+  set_time_limit(120s)
+  outline = awkward[each(0..awkward.size)]
+  laid_out = sheet.lay_out(design.parse("{outline.lines()}maze everywhere ridge 4"))
+  wrap = laid_out.joined?.wrap else panic("it grows at the seam")
+  coral = dish.grow(wrap.plan, [maze], 1, wrap)
+  var on_ridges = 0
+  for step in 0..100 {
+    [first, last] = [1e-6, 1.0 - 1e-6].map(around => {
+      point = outline.point_at(around, (F64(step) + 0.5) / 100.0) - laid_out.origin
+      at = wrap.seams.locate(point.map(each => each / 0.666 - 0.5))
+      joined_amount(coral, wrap.seams, at)
+    }) else panic("there are two")
+
+    expect (first - last).abs() < 0.001
+    on_ridges += Int(first > ridge_level)
+  }
+
+  expect on_ridges > 10
+}
