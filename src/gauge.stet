@@ -75,7 +75,7 @@ spec fn readings_before(
 // Says whether most of the ridges' area is in spots, given how many pixels wide the ridges are.
 pub fn pattern(ridges: Grid<Bool>, width: F64) -> Pattern {
   var in_spots = 0, in_mazes = 0
-  patches.each_patch(ridges, patch => {
+  patches.each_patch(ridges, none, patch => {
     if not ridges.cells[patch[0]] { return }
 
     is_spot = F64(patch.size) <= largest_spot * pi / 4.0 * width * width

@@ -26,3 +26,15 @@ pub fn Joint.least_span(self) -> F64 {
     :bowl(fan) => fan.inner * (fan.to - fan.from).to_radians()
   }
 }
+
+// How far a point is inside the edges that aren't joined, which are a pot's rim and its foot.
+pub fn Joint.depth_from_ends(self, point: Point) -> F64 {
+  match self {
+    :cylinder(low, high) => min(point.y - low.y, high.y - point.y)
+    :tile(_, _) => F64.infinity()
+    :bowl(fan) => {
+      radius = (point - fan.center).length()
+      min(radius - fan.inner, fan.outer - radius)
+    }
+  }
+}

@@ -61,7 +61,7 @@ claim before piece.make(wanted, laid_out, seed) {
 }
 
 // Nothing is saved unless that piece's stencil has both colors, keeps to its zones and has no
-// specks.
+// specks, flat or joined.
 claim before io.stage(_, _, _, _) {
   any piece.make(_, laid_out, _) returned made {
     ridges = made.stencil.ridges
@@ -69,7 +69,8 @@ claim before io.stage(_, _, _, _) {
       and ridges.cells.has(false)
       and ridges.width == laid_out.places.width
       and stencil.keeps_to_zones(ridges.cells, laid_out.places.cells)
-      and patches.has_no_specks(ridges, laid_out.smallest_patch)
+      and patches.has_no_specks(ridges, laid_out.smallest_patch, none)
+      and patches.has_no_specks(ridges, laid_out.smallest_patch, laid_out.joined?.bridges)
   }
 }
 

@@ -2,7 +2,7 @@ import ./drawing { picture }
 
 fn patch_sizes(rows: Str) -> List<Size> {
   var sizes = List<Size>()
-  each_patch(picture(rows), patch => sizes.push(patch.size))
+  each_patch(picture(rows), none, patch => sizes.push(patch.size))
   sizes
 }
 

@@ -38,13 +38,19 @@ pub fn make(design: Design, sheet: Sheet, seed: Int) -> Piece {
       }
     }
 
-    identical(result.stencil, stencil.cut(ridges, sheet.places, sheet.smallest_patch))
+    identical(
+      result.stencil,
+      stencil.cut(ridges, sheet.places, sheet.smallest_patch, sheet.joined?.bridges),
+    )
   }
 
   // It lies square on the sheet, keeps to the zones and has no specks.
   claim result.stencil.ridges.width == sheet.places.width
   claim stencil.keeps_to_zones(result.stencil.ridges.cells, sheet.places.cells)
-  claim patches.has_no_specks(result.stencil.ridges, sheet.smallest_patch)
+  claim patches.has_no_specks(result.stencil.ridges, sheet.smallest_patch, none)
+  claim if result.stencil.ridges.cells.has(true) {
+    patches.has_no_specks(result.stencil.ridges, sheet.smallest_patch, sheet.joined?.bridges)
+  }
 
   // Each zone's width is measured on its own part of the finished stencil, hit or miss.
   claim every number, zone in result.zones {
@@ -64,7 +70,7 @@ pub fn make(design: Design, sheet: Sheet, seed: Int) -> Piece {
 
   places = sheet.places
   ridges = grow_ridges(sheet, choices.map(choice => choice.trial().chemistry), seed)
-  cut = stencil.cut(ridges, places, sheet.smallest_patch)
+  cut = stencil.cut(ridges, places, sheet.smallest_patch, sheet.joined?.bridges)
 
   widths = gauge.widths(cut.ridges, places, wishes.size)
   has_ridges = zones_with_ridges(cut.ridges.cells, places.cells, wishes.size)

@@ -12,7 +12,7 @@ pub fn empty_middles(plan: Plan, clearances: [F64], has_coral: fn(Size) -> Bool)
   })
 
   var middles = List<Size>()
-  patches.each_patch(floor, room => {
+  patches.each_patch(floor, none, room => {
     if floor.cells[room[0]] and not room.any(has_coral) {
       middles.push(room.max_by(cell => distances.cells[cell]) else panic("a patch has a cell"))
     }

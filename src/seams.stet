@@ -72,6 +72,10 @@ pub fn Edge.is_near(self, point: Point, depth: F64) -> Bool {
   @depth(point) < depth and (not @is_ray or @distance_along(point) > 0.0)
 }
 
+pub fn Edge.is_just_inside(self, point: Point, depth: F64) -> Bool {
+  @depth(point) > 0.0 and @is_near(point, depth)
+}
+
 // Returns where a point is when it's seen from the other side of the seam.
 pub fn Crossing.carry(self, point: Point) -> Point {
   @entry.start
@@ -79,10 +83,9 @@ pub fn Crossing.carry(self, point: Point) -> Point {
     - @entry.inward.scale(@exit.depth(point))
 }
 
-// The edges that are on the outline. A cut between two pages isn't one.
-pub fn Seams.joined_edges(self) -> List<Edge> {
-  edges = @pages.flat_map(page => page.map(crossing => crossing.exit))
-  if @pages.size == 1 { edges } else { [edges[0], edges[edges.size - 1]] }
+// The crossings of the outline's own edges, without those of the cut between two pages.
+pub fn Seams.on_outline(self) -> List<Crossing> {
+  if @pages is [first, last] { [first[0], last[1]] } else { @pages[0] }
 }
 
 pub fn Seams.next_page(self, page: Size) -> Size { (page + 1) % @pages.size }

@@ -1,10 +1,12 @@
 // Lays a design out on two grids: coarse cells for the chemicals, and fine pixels for the pictures.
 import math { pi }
 import vectors { vec2 }
+import ./bridges { Bridges }
 import ./design { Design, Mistake, Zone, growing_count, has_bare_zone }
 import ./dish
 import ./grid { Grid }
 import ./hiding
+import ./joint { Joint }
 import ./seams { Seams, center_of }
 import ./shape { Frame, Point, Shape, Span, covers }
 import ./trials { Microns }
@@ -26,8 +28,8 @@ pub data Sheet {
   joined: Joined?,
 }
 
-// `wrap` is for the cells, and `seams` for the pixels.
-pub data Joined { wrap: Wrap, seams: Seams }
+// `wrap` is for the cells, and the rest for the pixels.
+pub data Joined { wrap: Wrap, seams: Seams, bridges: Bridges }
 
 // Both grids are sized by the narrowest ridge, but pixels are never coarse enough to see in print.
 const cells_per_ridge = 6
@@ -43,6 +45,9 @@ const outline_clearance = 1.1
 
 // The same, from bare surface. The SVG's corners reach three quarters of a pixel from a center.
 const bare_clearance = 1.0
+
+// However an edge slants, no pixel that's further from it than this is given up.
+const widest_clearance = 2.0
 
 pub const no_room = "the outline has no room inside it"
 
@@ -101,7 +106,8 @@ pub fn lay_out(design: Design) -> Sheet {
   if design.joint is some(joint) {
     seams = Seams.of(joint, pixel_frame)
     if grows_near(seams, places, 0.5 * F64(design.narrowest_ridge) / F64(pixel)) {
-      joined = Joined { wrap: Wrap.of(Seams.of(joint, cell_frame), plan), seams }
+      bridges = Bridges.over(gap_of(joint, places, pixel_frame), seams)
+      joined = Joined { wrap: Wrap.of(Seams.of(joint, cell_frame), plan), seams, bridges }
     }
   }
 
@@ -110,16 +116,21 @@ pub fn lay_out(design: Design) -> Sheet {
 
 // Whether a zone has a pixel within `reach` pixels of a joined edge.
 fn grows_near(seams: Seams, places: Grid<Place>, reach: F64) -> Bool {
-  edges = seams.joined_edges()
+  edges = seams.on_outline().map(crossing => crossing.exit)
   for at, place in places.cells {
     center = center_of(at % places.width, at / places.width)
-    if place is :zone(_)
-        and edges.any(edge => edge.is_near(center, reach) and edge.depth(center) > 0.0) {
-      return true
-    }
+    if place is :zone(_) and edges.any(edge => edge.is_just_inside(center, reach)) { return true }
   }
 
   false
+}
+
+// The pixels that are gone once the edges are together: the hairline, and all that's beyond it.
+fn gap_of(joint: Joint, places: Grid<Place>, frame: Frame) -> Grid<Bool> {
+  Grid.filled_by(places.width, places.height, (x, y) => {
+    center = frame.origin + vec2(F64(x) + 0.5, F64(y) + 0.5).scale(frame.pitch)
+    places.at(x, y) is :outside and joint.depth_from_ends(center) > widest_clearance * frame.pitch
+  })
 }
 
 fn widen_outside(edit places: Grid<Place>, outline: Shape, frame: Frame) {

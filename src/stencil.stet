@@ -1,4 +1,5 @@
 // Cuts the grown ridges down to a stencil, which keeps to the zones and has no specks.
+import ./bridges { Bridges }
 import ./grid { Grid }
 import ./patches
 import ./sheet { Place }
@@ -6,12 +7,23 @@ import ./sheet { Place }
 // In `ridges`, true is a ridge. `specks` counts those that had to be cleaned away.
 pub type Stencil { pub readonly ridges: Grid<Bool>, pub readonly specks: Size }
 
-pub fn cut(take ridges: Grid<Bool>, places: Grid<Place>, smallest_patch: Size) -> Stencil {
+// A joined piece gives its `bridges`.
+pub fn cut(
+  take ridges: Grid<Bool>,
+  places: Grid<Place>,
+  smallest_patch: Size,
+  bridges: Bridges? = none,
+) -> Stencil {
   require ridges.cells.size == places.cells.size, smallest_patch <= places.cells.size
 
   // Nothing grows outside the outline, or on bare surface.
   claim keeps_to_zones(result.ridges.cells, places.cells)
-  claim patches.has_no_specks(result.ridges, smallest_patch)
+  claim patches.has_no_specks(result.ridges, smallest_patch, none)
+
+  // Nor has the joined piece a speck, unless it's blank. A whole tile can be smaller than one.
+  claim if result.ridges.cells.has(true) {
+    patches.has_no_specks(result.ridges, smallest_patch, bridges)
+  }
 
   for i in 0..places.cells.size {
     if places.cells[i] is not :zone(_) { ridges.cells[i] = false }
@@ -20,21 +32,29 @@ pub fn cut(take ridges: Grid<Bool>, places: Grid<Place>, smallest_patch: Size) -
   // Filling a pinhole only adds to a ridge, so it makes no new specks. Widening one may split a
   // ridge, so crumbs go last. Erasing a crumb only adds to a blank patch that's large enough.
   var specks = 0
-  for pinhole in specks_of(ridges, false, smallest_patch) {
+  for pinhole in specks_of(ridges, bridges, false, smallest_patch) {
     specks += Int(fill(edit ridges.cells, pinhole, places.cells))
   }
 
-  for pinhole in specks_of(ridges, false, smallest_patch) {
-    erase(edit ridges.cells, widened(ridges, pinhole, smallest_patch))
-    specks += 1
+  specks += widen_pinholes(edit ridges, bridges, smallest_patch)
+  if bridges is not none {
+    // The flat stencil's margin can be a speck too, and widening it can leave one along a seam.
+    specks += widen_pinholes(edit ridges, none, smallest_patch)
+    specks += widen_pinholes(edit ridges, bridges, smallest_patch)
   }
 
-  for crumb in specks_of(ridges, true, smallest_patch) {
+  // A crumb is sized on the flat stencil, where a seam may have cut it off a ridge.
+  for crumb in specks_of(ridges, none, true, smallest_patch) {
     erase(edit ridges.cells, crumb)
     specks += 1
   }
 
   if not patches.are_all_at_least(ridges, smallest_patch) { panic("cleaning left a speck") }
+  if bridges is not none and ridges.cells.has(true) {
+    if not patches.are_all_at_least(ridges, smallest_patch, bridges) {
+      panic("cleaning left a speck across a seam")
+    }
+  }
 
   Stencil { ridges, specks }
 }
@@ -45,10 +65,18 @@ pub spec fn keeps_to_zones(ridges: [Bool], places: [Place]) -> Bool {
   }
 }
 
-fn specks_of(ridges: Grid<Bool>, color: Bool, smallest_patch: Size) -> List<List<Size>> {
+fn specks_of(
+  ridges: Grid<Bool>,
+  bridges: Bridges?,
+  color: Bool,
+  smallest_patch: Size,
+) -> List<List<Size>> {
   var specks = List<List<Size>>()
-  patches.each_patch(ridges, patch => {
-    if ridges.cells[patch[0]] == color and patch.size < smallest_patch { specks.push(patch) }
+  patches.each_patch(ridges, bridges, patch => {
+    if ridges.cells[patch[0]] == color
+        and patches.is_speck(ridges, bridges, patch, smallest_patch) {
+      specks.push(patch)
+    }
   })
 
   specks
@@ -64,6 +92,21 @@ fn fill(edit ridges: [Bool], pinhole: [Size], places: [Place]) -> Bool {
   true
 }
 
+// Returns how many there were.
+fn widen_pinholes(edit ridges: Grid<Bool>, bridges: Bridges?, smallest_patch: Size) -> Size {
+  claim ridges.width == old ridges.width and ridges.height == old ridges.height
+  claim every i in 0..ridges.cells.size {
+    if ridges.cells[i] { (old ridges.cells)[i] }
+  }
+
+  pinholes = specks_of(ridges, bridges, false, smallest_patch)
+  for pinhole in pinholes {
+    erase(edit ridges.cells, widened(ridges, bridges, pinhole, smallest_patch))
+  }
+
+  pinholes.size
+}
+
 fn erase(edit ridges: [Bool], pixels: [Size]) {
   claim every i in 0..ridges.size {
     if ridges[i] { (old ridges)[i] }
@@ -72,13 +115,14 @@ fn erase(edit ridges: [Bool], pixels: [Size]) {
   for at in pixels { ridges[at] = false }
 }
 
-// Adds the nearest pixels to a patch, until it has `size` of them.
-fn widened(picture: Grid<Bool>, patch: [Size], size: Size) -> List<Size> {
+// Adds the nearest pixels to a patch, until it has `size` of them, or all of a joined piece's.
+fn widened(picture: Grid<Bool>, bridges: Bridges?, patch: [Size], size: Size) -> List<Size> {
   var pixels = copy patch, is_taken = Set.of(patch), done = 0
-  while pixels.size < size {
-    for next in patches.neighbors(pixels[done], picture.width, picture.cells.size) {
+  while pixels.size < size and done < pixels.size {
+    at = pixels[done]
+    patches.each_neighbor(picture, bridges, at, next => {
       if is_taken.add(next) { pixels.push(next) }
-    }
+    })
 
     done += 1
   }

@@ -1,4 +1,8 @@
+import vectors { vec2 }
+import ./design
 import ./drawing { picture }
+import ./joined { Outline, awkward }
+import ./sheet
 
 fn zones_at(allowed: Grid<Bool>) -> Grid<Place> {
   allowed.map(is_allowed => if is_allowed { Place.zone(0) } else { Place.bare })
@@ -52,4 +56,132 @@ test "any picture ends with no specks and keeps to its zones, and a clean one is
   expect least_patch(stencil.ridges) >= smallest_patch
   for i, is_ridge in stencil.ridges.cells { expect allowed.cells[i] or not is_ridge }
   if least_patch(clipped) >= smallest_patch { expect stencil.ridges == clipped }
+}
+
+// A cylinder whose first and last columns are the gap, or else a tile, whose whole border is.
+fn joined_cut(
+  grown: Grid<Bool>,
+  allowed: Grid<Bool>,
+  is_tile: Bool,
+  smallest_patch: Size,
+) -> Stencil {
+  (width, height) = (grown.width, grown.height)
+  places = Grid.filled_by(width, height, (x, y) => {
+    is_inside = 0 < x < width - 1 and 0 < y < height - 1
+    if is_inside { zones_at(allowed).at(x, y) } else { Place.outside }
+  })
+
+  gap = Grid.filled_by(width, height, (x, y) => {
+    places.at(x, y) is :outside and (is_tile or 0 < y < height - 1)
+  })
+
+  var bridges = Bridges { is_gap: gap.cells }
+  for y in 1..height - 1 { bridges.link(y * width + 1, y * width + width - 2) }
+  if is_tile {
+    for x in 1..width - 1 { bridges.link(width + x, (height - 2) * width + x) }
+  }
+
+  cut(grown, places, smallest_patch, bridges)
+}
+
+fn cleaned_mug(rows: Str, smallest_patch: Size) -> Stencil {
+  joined_cut(picture(rows), picture(rows).map(_ => true), false, smallest_patch)
+}
+
+test "a speck that a seam cuts off a ridge is cleaned away and counted, and the rest stays" {
+  stencil = cleaned_mug("....... .##..#. .##.... .......", 2)
+  expect stencil.ridges == picture("....... .##.... .##.... .......") and stencil.specks == 1
+}
+
+test "a pinhole across a seam is sized with its parts together, and without the hairline" {
+  rows = "....... .#####. ..##... .#####. ......."
+  expect cleaned_mug(rows, 3).ridges == picture(rows)
+  stencil = cleaned_mug(rows, 4)
+  expect stencil.ridges == picture("....... .#####. .#####. .#####. .......")
+  expect stencil.specks == 1
+}
+
+test "a bare spot at a seam is widened on both sides of it" {
+  allowed = picture("....... .#####. .#####. ..####. .#####. .#####. .......")
+  stencil = joined_cut(Grid.filled(7, 7, true), allowed, false, 5)
+  expect stencil.ridges == picture("....... .#####. ..####. ...##.. ..####. .#####. .......")
+  expect stencil.specks == 1
+}
+
+test "white that reaches a pot's rim is no pinhole, however little margin there is" {
+  rows = "..... ..##. .###. .###. .###. ....."
+  expect cleaned_mug(rows, 9).ridges == picture(rows)
+}
+
+// The patch of the joined piece that a pixel is in, found slowly. It's none if it's off a pot's
+// end.
+fn joined_patch_size(pixels: Grid<Bool>, is_tile: Bool, start: (Int, Int)) -> Size? {
+  var patch: List<(Int, Int)> = [start], done = 0
+  while done < patch.size {
+    (x, y) = patch[done]
+    for (dx, dy) in [(-1, 0), (1, 0), (0, -1), (0, 1)] {
+      column = (x + dx - 1).floor_mod(pixels.width - 2) + 1
+      row = if is_tile { (y + dy - 1).floor_mod(pixels.height - 2) + 1 } else { y + dy }
+      if pixels.at(column, row) != pixels.at(x, y) { continue }
+      if row == 0 or row == pixels.height - 1 { return none }
+
+      _ = patch.push_unique((column, row))
+    }
+
+    done += 1
+  }
+
+  patch.size
+}
+
+type JoinedPatchSize = Int where 0 <= it <= 90
+
+test "any joined picture ends with no specks, flat or joined, and keeps to its zones" (
+  is_blank: [Bool; 90],
+  bare: List<u8>,
+  is_tile: Bool,
+  size: JoinedPatchSize,
+) {
+  allowed = Grid.filled_by(10, 9, (x, y) => not bare.has(u8(y * 10 + x)))
+  grown = Grid.filled_by(10, 9, (x, y) => not is_blank[y * 10 + x])
+  for smallest_patch in [size, size / 8] {
+    ridges = joined_cut(grown, allowed, is_tile, smallest_patch).ridges
+    expect least_patch(ridges) >= smallest_patch
+    for i, is_ridge in ridges.cells { expect allowed.cells[i] or not is_ridge }
+    if not ridges.cells.has(true) { continue }
+
+    for at in 0..56 {
+      found = joined_patch_size(ridges, is_tile, (at % 8 + 1, at / 8 + 1))
+      expect found is none or (found is some(pixels) and pixels >= smallest_patch)
+    }
+  }
+}
+
+// The outline is all black, but for a hole 3 mm across. That's 177 pixels, less the hairline's.
+fn expect_hole_to_be_sized_whole(outline: Outline) {
+  laid_out = sheet.lay_out(design.parse("{outline.lines()}maze everywhere ridge 4"))
+  places = laid_out.places
+  down = if outline is :tile(_, _) { [0.0, 1.0] } else { [0.5, 0.5] }
+  centers =
+    [0.0, 1.0].flat_map(around => down.map(share => (around, outline.point_at(around, share))))
+  grown = Grid.filled_by(places.width, places.height, (x, y) => {
+    point = laid_out.origin + vec2(F64(x) + 0.5, F64(y) + 0.5).scale(0.2)
+    around = outline.shares(point).0
+    centers.all(((side, center)) => (around - side).abs() > 0.5 or (point - center).length() > 1.5)
+  })
+
+  kept = cut(grown, places, 90, laid_out.joined?.bridges)
+  filled = cut(grown, places, 177, laid_out.joined?.bridges)
+  expect (kept.specks, filled.specks) == (0, 1)
+  expect filled.ridges == places.map(place => place is :zone(_))
+}
+
+test "a hole across any seam is one hole, even at a tile's corner" (outline: Outline) {
+  set_time_limit(120s)
+  expect_hole_to_be_sized_whole(outline)
+}
+
+test "a hole is one hole across the seam of a fan whose ends touch" {
+  set_time_limit(120s)
+  expect_hole_to_be_sized_whole(awkward[each(0..awkward.size)])
 }
