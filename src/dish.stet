@@ -68,13 +68,13 @@ pub fn grow(plan: Plan, chemistries: [Chemistry], seed: Int, wrap: Wrap? = none)
     spread: rate_per_cell(plan, chemistries, each => each.spread * step_time),
   }
 
-  var amounts = sow(plan, chemistries, seed)
+  var amounts = sow(plan, chemistries, seed, wrap)
   advance(edit amounts, rates, plan, wrap, step_time, growing_time)
 
   var last_seeds = List<Size>()
   for _ in 0..max_resowings {
     var resown = copy amounts
-    seeds = resow(plan, chemistries, edit resown)
+    seeds = resow(plan, wrap, chemistries, edit resown)
     if seeds == last_seeds { break }  // Any rooms that are left are too small for coral to live in.
 
     (amounts, last_seeds) = (resown, seeds)
@@ -163,9 +163,15 @@ fn rate_per_cell(plan: Plan, chemistries: [Chemistry], rate: fn(Chemistry) -> F6
 
 // Returns the amounts to start from. Each row of food is followed by the same row of coral, so that
 // a band of rows is one slice.
-fn sow(plan: Plan, chemistries: [Chemistry], seed: Int) -> List<F32> {
+fn sow(plan: Plan, chemistries: [Chemistry], seed: Int, wrap: Wrap? = none) -> List<F32> {
   var food = List.filled(plan.cells.size, F32(1)), coral = List.filled(plan.cells.size, F32(0))
   var is_near_a_seed = List.filled(plan.cells.size, false)
+
+  // No seed falls on a fringe, which would give that part of the piece a second chance of one.
+  if wrap is some(joined) {
+    for stitch in joined.stitches { is_near_a_seed[stitch.cell] = true }
+  }
+
   var rng = random.new(seed), order = List.filled_by(plan.cells.size, i => u32(i))
   rng.shuffle(edit order)
 
@@ -180,11 +186,11 @@ fn sow(plan: Plan, chemistries: [Chemistry], seed: Int) -> List<F32> {
     if is_near_a_seed[center] { continue }
 
     width = chemistry.nominal_width()
-    plan.each_near(center, 2.5 * width, i => {
+    each_near(plan, wrap, center, 2.5 * width, i => {
       if plan.cells[i] == zone { is_near_a_seed[i] = true }
     })
 
-    plan.each_near(center, seed_radius * width, i => {
+    each_near(plan, wrap, center, seed_radius * width, i => {
       if plan.cells[i] is not none { (food[i], coral[i]) = (0.5, F32(0.25 + 0.1 * rng.float())) }
     })
   }
@@ -200,22 +206,23 @@ fn sow(plan: Plan, chemistries: [Chemistry], seed: Int) -> List<F32> {
 
 // Plants a seed in each room that got none, or whose seeds died. Rooms with floor that's a ridge's
 // width from the walls go first, and then any that are narrower. Returns the seeds' centers.
-fn resow(plan: Plan, chemistries: [Chemistry], edit amounts: [F32]) -> List<Size> {
+fn resow(plan: Plan, wrap: Wrap?, chemistries: [Chemistry], edit amounts: [F32]) -> List<Size> {
   var seeds = List<Size>()
   widths = chemistries.map(each => each.nominal_width())
+  fringe = if wrap is some(joined) { joined.stitches[..] } else { [] }
   for clearance in [1.0, 0.0] {
-    middles = rooms.empty_middles(plan, widths.map(width => clearance * width), cell => {
+    middles = rooms.empty_middles(plan, fringe, widths.map(width => clearance * width), cell => {
       amounts[coral_index(cell, plan)] > living_coral
     })
 
     // These seeds are smaller than the first ones, which can eat a small room bare and then starve.
     for middle in middles {
       width = widths[plan.cells[middle] else panic("a room has no walls in it")]
-      plan.each_near(middle, seed_radius * width, cell => {
+      each_near(plan, wrap, middle, seed_radius * width, cell => {
         if plan.cells[cell] is not none { amounts[food_index(cell, plan)] = 0.5 }
       })
 
-      plan.each_near(middle, 0.7 * seed_radius * width, cell => {
+      each_near(plan, wrap, middle, 0.7 * seed_radius * width, cell => {
         if plan.cells[cell] is not none { amounts[coral_index(cell, plan)] = 0.3 }
       })
     }
@@ -224,6 +231,13 @@ fn resow(plan: Plan, chemistries: [Chemistry], edit amounts: [F32]) -> List<Size
   }
 
   seeds
+}
+
+fn each_near(plan: Plan, wrap: Wrap?, center: Size, radius: F64, visit: fn(Size)) {
+  match wrap {
+    some(joined) => joined.each_near(center, radius, visit)
+    none => plan.each_near(center, radius, visit)
+  }
 }
 
 fn food_index(cell: Size, plan: Plan) -> Int { cell + cell / plan.width * plan.width }

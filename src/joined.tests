@@ -73,3 +73,9 @@ pub fn Outline.point_at(self, around: F64, down: F64) -> Point {
     }
   }
 }
+
+// The distance over the joined piece between two points that are given by their shares.
+pub fn Outline.distance(self, a: (F64, F64), b: (F64, F64)) -> F64 {
+  laps_down = if self is :tile(_, _) { (b.1 - a.1).round() } else { 0.0 }
+  (@point_at(b.0 - (b.0 - a.0).round(), b.1 - laps_down) - @point_at(a.0, a.1)).length()
+}

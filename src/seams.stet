@@ -117,6 +117,22 @@ pub fn Seams.carry(self, at: Position) -> Position {
   landing
 }
 
+// Returns a point, and where it's seen from beyond each edge and corner that's within `reach`.
+pub fn Seams.views(self, at: Position, reach: F64) -> List<Position> {
+  var views: List<Position> = [at]
+  for crossing in @pages[at.page] {
+    if not crossing.exit.is_near(at.point, reach) { continue }
+
+    here = views.filter(view => view.page == at.page)
+    views += here.map(view => Position {
+      page: @next_page(at.page),
+      point: crossing.carry(view.point),
+    })
+  }
+
+  views
+}
+
 // For a point on a page, returns a square at it or close by whose center is `clearance` from the
 // joined edges, both across and down.
 pub fn Seams.square_near(self, at: Position, clearance: F64) -> (Int, Int) {

@@ -8,8 +8,9 @@ import ./seams { Position, Seams, center_of, square_at }
 pub data Wrap { seams: Seams, plan: Plan, stitches: List<Stitch> }
 
 // A cell of the fringe. The two sides' cells are seldom in line, so it's blended from four by four
-// of them, whose top left one is `corner`.
-pub data Stitch { cell: Size, corner: Size, across: [F32; 4], down: [F32; 4] }
+// of them, whose top left one is `corner`. It has the zone of `twin`, a cell of the piece that's
+// nearest.
+pub data Stitch { cell: Size, twin: Size, corner: Size, across: [F32; 4], down: [F32; 4] }
 
 // In cells. It's enough for a blend that's right on the seam, and less than the sheet's margin.
 const fringe_depth = 4.0
@@ -18,7 +19,7 @@ pub fn Wrap.of(seams: Seams, flat: Plan) -> Wrap {
   var plan: Plan = Grid.filled(flat.width, flat.height * seams.pages.size, none)
   var stitches = List<Stitch>()
   for cell in 0..plan.cells.size {
-    at = position_of(cell, flat)
+    at = position_of(cell, flat.width, flat.height)
     if seams.is_on_page(at) {
       plan.cells[cell] = flat.cells[cell % flat.cells.size]
     } else if seams.depth(at) > -fringe_depth {
@@ -27,7 +28,8 @@ pub fn Wrap.of(seams: Seams, flat: Plan) -> Wrap {
       is_landed = seams.is_on_page(Position { ..source, point: center_of(x, y) })
       if is_landed and flat.get(x, y) is some(some(zone)) {
         plan.cells[cell] = zone
-        stitches.push(Stitch.of(cell, source, flat))
+        twin = (source.page * flat.height + y) * flat.width + x
+        stitches.push(Stitch.of(cell, twin, source, flat))
       }
     }
   }
@@ -35,16 +37,35 @@ pub fn Wrap.of(seams: Seams, flat: Plan) -> Wrap {
   Wrap { seams, plan, stitches }
 }
 
-fn position_of(cell: Size, flat: Plan) -> Position {
-  row = cell / flat.width
-  Position { page: row / flat.height, point: center_of(cell % flat.width, row % flat.height) }
+// Calls `visit` with each cell that's at most `radius` from cell `center` on the joined piece. It
+// may visit a cell more than once.
+pub fn Wrap.each_near(self, center: Size, radius: F64, visit: fn(Size)) {
+  (width, height) = (@plan.width, @plan.height / @seams.pages.size)
+  reach = radius.ceil().to_int() else panic("a radius is a finite number")
+  for view in @seams.views(position_of(center, width, height), radius) {
+    (x, y) = square_at(view.point)
+    for row in max(y - reach, 0)..min(y + reach + 1, height) {
+      for column in max(x - reach, 0)..min(x + reach + 1, width) {
+        if (center_of(column, row) - view.point).length() <= radius {
+          visit((view.page * height + row) * width + column)
+        }
+      }
+    }
+  }
 }
 
-fn Stitch.of(cell: Size, source: Position, flat: Plan) -> Stitch {
+// `width` and `height` are a page's.
+fn position_of(cell: Size, width: Size, height: Size) -> Position {
+  row = cell / width
+  Position { page: row / height, point: center_of(cell % width, row % height) }
+}
+
+fn Stitch.of(cell: Size, twin: Size, source: Position, flat: Plan) -> Stitch {
   whole = source.point.map(each => each.floor())
   (x, y) = square_at(whole)
   Stitch {
     cell,
+    twin,
     corner: (source.page * flat.height + y - 1) * flat.width + x - 1,
     across: cubic_weights(source.point.x - whole.x),
     down: cubic_weights(source.point.y - whole.y),

@@ -8,15 +8,19 @@ fn sheet_of(text: Str) -> sheet.Sheet { sheet.lay_out(design.parse(text)) }
 // A wave that carries on across every seam.
 fn wave(shares: (F64, F64)) -> F64 { (tau * shares.0 + 1.0).sin() * (tau * shares.1 + 2.0).cos() }
 
-fn expect_no_edge_at_the_seams(outline: Outline) {
-  laid_out = sheet_of("{outline.lines()}maze everywhere ridge 4")
-  wrap = laid_out.joined?.wrap else panic("it grows at the seam")
+fn shares_of_cells(outline: Outline, laid_out: sheet.Sheet, wrap: Wrap) -> List<(F64, F64)> {
   (width, page_size) = (wrap.plan.width, laid_out.plan.cells.size)
-  shares = List.filled_by(wrap.plan.cells.size, cell => {
+  List.filled_by(wrap.plan.cells.size, cell => {
     center = center_of(cell % width, cell % page_size / width).map(each => (each + 0.5) * 0.666)
     middle = (F64(cell / page_size) + 0.5) / F64(wrap.seams.pages.size)
     outline.shares(laid_out.origin + center, middle)
   })
+}
+
+fn expect_no_edge_at_the_seams(outline: Outline) {
+  laid_out = sheet_of("{outline.lines()}maze everywhere ridge 4")
+  wrap = laid_out.joined?.wrap else panic("it grows at the seam")
+  (width, shares) = (wrap.plan.width, shares_of_cells(outline, laid_out, wrap))
 
   // A cell of the piece has no wall beside it, unless it's near an edge that isn't joined.
   fringe = Set.of(wrap.stitches.map(stitch => stitch.cell))
@@ -75,4 +79,23 @@ test "the seams don't count if no zone that shows comes near a joined edge" {
     "outline fan 0,0 20 40 0 360\njoin sides\nmaze everywhere\nbare fan 0,0 20 40 -9 9",
   )
   expect sheet_of("{text}\nridge 3").joined is none
+}
+
+test "a seed beside a seam covers just the cells that are near it on the joined piece" {
+  outline = awkward[each(0..awkward.size)]
+  laid_out = sheet_of("{outline.lines()}maze everywhere ridge 4")
+  wrap = laid_out.joined?.wrap else panic("it grows at the seam")
+  shares = shares_of_cells(outline, laid_out, wrap)
+  point = outline.point_at(0.04, if outline is :tile(_, _) { 0.96 } else { 0.6 }) - laid_out.origin
+  (x, y) = square_at(point.map(each => each / 0.666 - 0.5))
+  seed = y * wrap.plan.width + x
+  var covered = Set<Size>()
+  wrap.each_near(seed, 6.9, cell => { _ = covered.add(cell) })
+
+  fringe = Set.of(wrap.stitches.map(stitch => stitch.cell))
+  for cell, zone in wrap.plan.cells {
+    if zone is none or fringe.has(cell) { continue }
+
+    expect covered.has(cell) == (outline.distance(shares[seed], shares[cell]) <= 6.9 * 0.666)
+  }
 }
