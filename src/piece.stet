@@ -54,7 +54,7 @@ pub fn make(design: Design, sheet: Sheet, seed: Int) -> Piece {
 
   // Each zone's width is measured on its own part of the finished stencil, hit or miss.
   claim every number, zone in result.zones {
-    match gauge.width_of_zone(result.stencil.ridges, sheet.places, number) {
+    match gauge.width_of_zone(result.stencil.ridges, sheet.places, sheet.joined?.seams, number) {
       some(pixels) => zone.measured == trials.microns(pixels, F64(sheet.pixel))
       none => zone.measured is none
     }
@@ -72,7 +72,7 @@ pub fn make(design: Design, sheet: Sheet, seed: Int) -> Piece {
   ridges = grow_ridges(sheet, choices.map(choice => choice.trial().chemistry), seed)
   cut = stencil.cut(ridges, places, sheet.smallest_patch, sheet.joined?.bridges)
 
-  widths = gauge.widths(cut.ridges, places, wishes.size)
+  widths = gauge.widths(cut.ridges, places, wishes.size, sheet.joined?.seams)
   has_ridges = zones_with_ridges(cut.ridges.cells, places.cells, wishes.size)
   zones = List.filled_by(wishes.size, number => GrownZone {
     line: wishes[number].0,

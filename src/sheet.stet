@@ -41,13 +41,13 @@ const max_pixels = 64_000_000
 
 // A pixel counts as inside only if its center is this many pixels from the outline. Half a pixel
 // would keep its own square inside, and the rest is room for the SVG to round off corners.
-const outline_clearance = 1.1
+pub const outline_clearance = 1.1
 
 // The same, from bare surface. The SVG's corners reach three quarters of a pixel from a center.
 const bare_clearance = 1.0
 
 // However an edge slants, no pixel that's further from it than this is given up.
-const widest_clearance = 2.0
+pub const widest_clearance = 2.0
 
 pub const no_room = "the outline has no room inside it"
 
