@@ -16,7 +16,9 @@ pub fn each_patch(picture: Grid<Bool>, bridges: Bridges?, visit: fn([Size])) {
   }
 }
 
-pub fn is_gap(bridges: Bridges?, at: Int) -> Bool { bridges is some(joined) and joined.is_gap[at] }
+fn is_gap(bridges: Bridges?, at: Int) -> Bool {
+  bridges is some(joined) and joined.is_gap.get(at) == true
+}
 
 // The gap cuts the margin around a pot into parts, and they're no specks however small they are.
 fn is_beyond_pot(picture: Grid<Bool>, bridges: Bridges?, at: Int) -> Bool {
@@ -36,8 +38,8 @@ spec fn touches(a: Int, b: Int, width: Int) -> Bool {
 // The same once the piece is joined, if it is.
 spec fn meets(a: Size, b: Size, width: Int, bridges: Bridges?) -> Bool {
   joined = bridges else return touches(a, b, width)
-  joined.is_gap.get(a) == false
-    and joined.is_gap.get(b) == false
+  not is_gap(bridges, a)
+    and not is_gap(bridges, b)
     and (touches(a, b, width) or leads_to(joined, a, b) or leads_to(joined, b, a))
 }
 
@@ -139,7 +141,7 @@ pub inline fn each_neighbor(picture: Grid<Bool>, bridges: Bridges?, at: Size, vi
 
   if bridges is some(joined) and joined.across.get(at) is some(others) {
     for next in others {
-      if not joined.is_gap[next] { visit(next) }
+      if not is_gap(bridges, next) { visit(next) }
     }
   }
 }
@@ -157,9 +159,14 @@ fn flood(picture: Grid<Bool>, bridges: Bridges?, start: Size, edit is_seen: [Boo
   while done < patch.size {
     invariant holds_together(picture, bridges, patch) and patch.all_distinct(each => each)
     invariant every i in 0..is_seen.size { is_seen[i] == ((old is_seen)[i] or patch.has(i)) }
+    invariant every each in patch { not is_gap(bridges, each) }
 
     at = patch[done]
     each_neighbor(picture, bridges, at, next => {
+      invariant holds_together(picture, bridges, patch) and patch.all_distinct(each => each)
+      invariant every i in 0..is_seen.size { is_seen[i] == ((old is_seen)[i] or patch.has(i)) }
+      invariant patch.has(at) and every each in patch { not is_gap(bridges, each) }
+
       if not is_seen[next] and picture.cells[next] == picture.cells[at] {
         is_seen[next] = true
         patch.push(next)
