@@ -185,3 +185,12 @@ test "a hole is one hole across the seam of a fan whose ends touch" {
   set_time_limit(120s)
   expect_hole_to_be_sized_whole(awkward[each(0..awkward.size)])
 }
+
+test "the hole in a fan of a full turn is widened if it's a speck once the hairline is gone" {
+  laid_out =
+    sheet.lay_out(design.parse("outline fan 0,0 3 20 0 360\njoin sides\nmaze everywhere ridge 4"))
+  (grown, bridges) = (laid_out.places.map(_ => true), laid_out.joined?.bridges)
+
+  // With its clearance, the hole has about 850 pixels.
+  expect [800, 900].map(size => cut(grown, laid_out.places, size, bridges).specks) == [0, 1]
+}
