@@ -159,12 +159,9 @@ fn flood(picture: Grid<Bool>, bridges: Bridges?, start: Size, edit is_seen: [Boo
   while done < patch.size {
     invariant holds_together(picture, bridges, patch) and patch.all_distinct(each => each)
     invariant every i in 0..is_seen.size { is_seen[i] == ((old is_seen)[i] or patch.has(i)) }
-    invariant every each in patch { not is_gap(bridges, each) }
 
     at = patch[done]
     each_neighbor(picture, bridges, at, next => {
-      invariant holds_together(picture, bridges, patch) and patch.all_distinct(each => each)
-      invariant every i in 0..is_seen.size { is_seen[i] == ((old is_seen)[i] or patch.has(i)) }
       invariant patch.has(at) and every each in patch { not is_gap(bridges, each) }
 
       if not is_seen[next] and picture.cells[next] == picture.cells[at] {
