@@ -8,24 +8,26 @@ None.
 2. My stencil has exactly two colors: black for a ridge, and white for everything else.
 3. My stencil has no speck, of either color, below the size that I chose, whether it's flat or joined.
 4. Each zone is grown with the settings of the trial that came closest to my wish.
-5. The width that I'm told is the one measured on my stencil, and I'm told it even when it misses.
+5. The width that I'm told is the one measured on my stencil, padding and all, and I'm told it even when it misses.
 6. The same design and seed always give me the same pictures.
 7. The pictures in my folder are all of one piece, even after a run that failed.
 8. A zone that can't be seen never changes my pictures.
 9. A run changes no file but its three pictures and their drafts.
 10. The pattern meets itself across every seam, except where a speck was cleaned away or the surface is bare.
 11. Joining changes nothing in a design without `join`: not its pictures, its report or its speed.
+12. With the same seed, padding gives me the same pattern, only fatter: what's black without it stays black.
+13. A design with `pad 0`, or without `pad`, keeps its pictures, its report and its speed.
 
 ## Other rules
 - In choosing the closest trial, pattern comes before width: a trial that grew the wished pattern beats any that didn't, and then the nearest width wins. A tie goes to the earlier trial.
 - A speck is sized by area: `speck 1.5` rules out any patch, black or white, that's smaller than a dot 1.5 mm across. A thin neck or a sharp tip on a larger patch isn't a speck.
 - A miss isn't a failure. The pictures are written, the report says "missed", and the exit code is 0.
 - Ridges run on across the border between two zones, and a reading counts for the zone that it starts in. The report judges only widths, so a strip too narrow for spots can pass on the maze ridges that cross it.
-- A zone's width is the mean of the middle half of many caliper readings across its ridges, so single ridges vary around it. It's called a miss if it's more than 10% from the wish.
+- A zone's width is the mean of the middle half of many caliper readings across its ridges, so single ridges vary around it. It's called a miss if it's more than 10% from the wish, plus twice any padding.
 - Each wish tries three recipes, and adjusts their spread for up to five rounds, until one is within 1%. Zones with the same wish share their trials, and the seed doesn't change them. Bare zones need no trials, and aren't in the report.
 - A maze grows a ridge along the outline, except at a seam, and around bare zones, like a frame. It's about a fifth narrower than the rest, so a thin strip of maze misses. Spots have no frame, and a part that's no more than about two spots across may grow none.
 - A part that's cut off by bare surface or by the outline grows too. If it ends up empty, it gets a new seed in its middle, and the whole piece grows a quarter longer, up to eight times.
-- Readings start on a ridge's edge, so a zone can have black pixels and no reading, as when it lies wholly on one ridge. It's reported as "too small to measure". One with no black pixel is told that "no ridges are left to measure", even if it isn't hidden but is too thin to have a pixel.
+- Readings start on a ridge's edge, so a zone can have black pixels and no reading, as when it lies wholly on one ridge, or padding has closed all of its grooves. It's reported as "too small to measure". One with no black pixel is told that "no ridges are left to measure", even if it isn't hidden but is too thin to have a pixel.
 - A hidden zone covers nothing, but its line must still be free of mistakes. If every zone is hidden, the outline is said to have no room when it's nowhere two and a half pixels thick, going by the widest ridge.
 - A few spots are caught as they divide, and aren't round.
 - The outline is never crossed, even by part of a pixel.
@@ -42,3 +44,7 @@ None.
 - A part that lies across a seam is one part, so it gets one new seed if it's empty.
 - Each piece that a seam cuts off and that's cleaned away counts as one speck, and a pinhole across a seam counts as one. White that reaches an edge that isn't joined is no pinhole, unless that edge is a fan's inner arc and its whole circle is smaller than a speck.
 - A caliper reading carries on across a seam, and the hairline counts as the color beside it.
+- Padding gives way to rules 1 and 3. It stays off bare surface and inside the outline, a scrap of groove that it leaves is filled if it's a speck, and a speck of padding is erased. A pinhole with bare or outside surface in it is widened only by taking padding back.
+- Specks are cleaned away before padding and again after it, and the report adds the two counts.
+- Padding goes by distance alone, so it spreads into another zone's grooves, and reaches those beyond a thin bare line. Across a seam, that's the distance on the joined piece, hairline included.
+- A `pad` is rounded to a thousandth before it's compared with half a ridge, and one that rounds to 0 is `pad 0`. Any other is in the report, even if it's less than a pixel, or the zone has no width.
