@@ -64,6 +64,7 @@ fn joined_cut(
   allowed: Grid<Bool>,
   is_tile: Bool,
   smallest_patch: Size,
+  unpadded: Stencil? = none,
 ) -> Stencil {
   (width, height) = (grown.width, grown.height)
   places = Grid.filled_by(width, height, (x, y) => {
@@ -81,7 +82,7 @@ fn joined_cut(
     for x in 1..width - 1 { bridges.link(width + x, (height - 2) * width + x) }
   }
 
-  cut(grown, places, smallest_patch, bridges)
+  cut(grown, places, smallest_patch, bridges, unpadded)
 }
 
 fn cleaned_mug(rows: Str, smallest_patch: Size) -> Stencil {
@@ -193,4 +194,64 @@ test "the hole in a fan of a full turn is widened if it's a speck once the hairl
 
   // With its clearance, the hole has about 850 pixels.
   expect [800, 900].map(size => cut(grown, laid_out.places, size, bridges).specks) == [0, 1]
+}
+
+test "a scrap of groove that padding leaves is filled, and counted with the earlier specks" {
+  unpadded = cleaned("####### #.#...# #######", 3)
+  places = unpadded.ridges.map(_ => Place.zone(0))
+  stencil = cut(picture("####### ####.## #######"), places, 3, none, unpadded)
+  expect stencil.ridges == Grid.filled(7, 3, true)
+  expect (unpadded.specks, stencil.specks) == (1, 2)
+}
+
+test "a bare spot that padding closes in on is widened along its groove, and not into a ridge" {
+  places = zones_at(picture("####### ###.### #######"))
+  unpadded = cut(picture("####### #.....# #######"), places, 3)
+  expect cut(Grid.filled(7, 3, true), places, 3, none, unpadded).ridges
+    == picture("####### ##...## #######")
+}
+
+test "a speck of padding beyond a bare line is erased" {
+  places = zones_at(picture("##.### ##.###"))
+  unpadded = cut(picture("##.... ##...."), places, 3)
+  expect cut(picture("####.. ####.."), places, 3, none, unpadded).ridges == unpadded.ridges
+}
+
+test "whatever is added to a stencil, its ridges stay and it has no specks, flat or joined" (
+  is_blank: [Bool; 90],
+  left_white: List<u8>,
+  bare: List<u8>,
+  is_tile: Bool,
+  size: JoinedPatchSize,
+) {
+  set_time_limit(120s)
+  allowed = Grid.filled_by(10, 9, (x, y) => not bare.any(at => at % 90 == y * 10 + x))
+  grown = Grid.filled_by(10, 9, (x, y) => not is_blank[y * 10 + x])
+  for smallest_patch in [size / 3, size / 12] {
+    flat = cut(grown, zones_at(allowed), smallest_patch)
+    joined = joined_cut(grown, allowed, is_tile, smallest_patch)
+    flat_padded = cut(with_more(flat, left_white), zones_at(allowed), smallest_patch, none, flat)
+    padded = joined_cut(with_more(joined, left_white), allowed, is_tile, smallest_patch, joined)
+    for (before, after) in [(flat.ridges, flat_padded.ridges), (joined.ridges, padded.ridges)] {
+      expect least_patch(after) >= smallest_patch
+      for i, is_ridge in after.cells {
+        expect if is_ridge { allowed.cells[i] } else { not before.cells[i] }
+      }
+    }
+
+    if not padded.ridges.cells.has(true) { continue }
+
+    for at in 0..56 {
+      found = joined_patch_size(padded.ridges, is_tile, (at % 8 + 1, at / 8 + 1))
+      expect found is none or (found is some(pixels) and pixels >= smallest_patch)
+    }
+  }
+}
+
+// Padding adds nothing to a blank stencil.
+fn with_more(stencil: Stencil, left_white: [u8]) -> Grid<Bool> {
+  ridges = stencil.ridges
+  Grid.filled_by(10, 9, (x, y) => {
+    ridges.at(x, y) or (ridges.cells.has(true) and not left_white.any(at => at % 90 == y * 10 + x))
+  })
 }
