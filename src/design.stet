@@ -7,15 +7,16 @@ import ./sheet
 import ./shape { Point, Shape }
 import ./trials { Look, Microns }
 
-// Later zones lie on top of earlier ones. `speck` is the diameter of the smallest allowed dot.
-// A zone that can't be seen counts toward none of these. All that's kept of it is its line and its
-// wish, in `hidden`, for the report.
+// Later zones lie on top of earlier ones. `speck` is the diameter of the smallest allowed dot,
+// and `pad` is how far each side of a ridge spreads. A zone that can't be seen counts toward none
+// of these. All that's kept of it is its line and its wish, in `hidden`, for the report.
 pub data Design {
   outline: Shape,
   joint: Joint?,
   zones: List<Zone>,
   narrowest_ridge: Microns,
   speck: Microns,
+  pad: Microns,
   hidden: List<(Int, Look)>,
 }
 
@@ -62,10 +63,12 @@ data Draft {
   join: JoinLine? = none,
   ridge: Microns? = none,
   speck: Microns? = none,
+  pad: PadLine? = none,
   marks: List<Mark> = [],
 }
 
 data JoinLine { line: Int, joining: Joining }
+data PadLine { line: Int, amount: Microns }
 data Mark { line: Int, pattern: Pattern?, ridge: Microns?, area: Shape? }
 
 pub fn parse(text: Str) -> Design {
@@ -90,7 +93,20 @@ pub fn parse(text: Str) -> Design {
     else fail Mistake { line: none, message: why_nothing_grows(outline, hidden) }
   joint = draft.join.map(join => finish_joint(join, outline, widest_ridge))
   speck = draft.speck else narrowest_ridge / 2
-  Design { outline, joint, zones, narrowest_ridge, speck, hidden }
+  pad = draft.pad.map(each => finish_pad(each, narrowest_ridge)) else 0
+  Design { outline, joint, zones, narrowest_ridge, speck, pad, hidden }
+}
+
+fn finish_pad(pad: PadLine, narrowest_ridge: Microns) -> Microns {
+  if 2 * pad.amount > narrowest_ridge {
+    most = sheet.millimeters(narrowest_ridge / 2)
+    fail Mistake {
+      line: pad.line,
+      message: "the padding can be at most half of the narrowest ridge, which allows {most} mm",
+    }
+  }
+
+  pad.amount
 }
 
 fn finish_joint(join: JoinLine, outline: Shape, widest_ridge: Microns) -> Joint {
@@ -139,6 +155,8 @@ fn Draft.read(edit self, words: [Str], line: Int) {
   } else if keyword == "speck" {
     [size] = rest else fail BadLine { message: "expected `speck SIZE`" }
     set_once(edit @speck, trials.microns(read_length(size, 0.0), 1000.0), keyword)
+  } else if keyword == "pad" {
+    set_once(edit @pad, PadLine { line, amount: read_pad(rest) }, keyword)
   } else if keyword == "bare" {
     if rest.has("ridge") { fail BadLine { message: "bare surface has no ridge width" } }
     @marks.push(Mark { line, pattern: none, ridge: none, area: read_area(rest) })
@@ -148,7 +166,7 @@ fn Draft.read(edit self, words: [Str], line: Int) {
     @marks.push(Mark { line, pattern, ridge, area: read_area(rest[..end]) })
   } else {
     fail BadLine {
-      message: "expected outline, join, ridge, speck, maze, spots or bare, not `{keyword}`",
+      message: "expected outline, join, ridge, speck, pad, maze, spots or bare, not `{keyword}`",
     }
   }
 }
@@ -170,6 +188,14 @@ fn read_joining(words: [Str]) -> Joining {
 fn read_ridge(words: [Str]) -> Microns {
   [width] = words else fail BadLine { message: "expected `ridge WIDTH`" }
   trials.microns(read_length(width, min_ridge_millimeters), 1000.0)
+}
+
+fn read_pad(words: [Str]) -> Microns {
+  if words is [word] and word.to_float() is some(amount) and 0.0 <= amount <= max_millimeters {
+    return trials.microns(amount, 1000.0)
+  }
+
+  fail BadLine { message: "expected `pad AMOUNT`, from 0 to half of the narrowest ridge" }
 }
 
 fn read_area(words: [Str]) -> Shape? {

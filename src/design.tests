@@ -116,3 +116,36 @@ test "joined edges are four of the widest ridges that show apart, or more" {
       == (outline, expected)
   }
 }
+
+test "a `pad` line may be anywhere, but only once, and is read to the nearest thousandth" {
+  coaster = "outline circle 0,0 9\nmaze everywhere ridge 3\n"
+  expect parse(coaster).pad == 0
+  expect parse("pad 0.3\n{coaster}").pad == 300
+  expect ["0", "0.0004", "0.0006", "1.001"].map(amount => parse("{coaster}pad {amount}").pad)
+    == [0, 0, 1, 1001]
+  expect mistake_in("pad 0\n{coaster}pad {each("0", "0.3")}")
+    == "4: there's already a line for `pad`"
+}
+
+test "a `pad` takes one number that's zero or more" {
+  rest = each("", "-0.2", "-0.0001", "nan", "inf", "1e300", "0.3mm", "0.3 mm", "0.1 0.2", "0,3")
+  expect mistake_in("ridge 3\npad {rest}")
+    == "2: expected `pad AMOUNT`, from 0 to half of the narrowest ridge"
+}
+
+test "padding is at most half of the narrowest ridge that shows" {
+  zones = "outline circle 0,0 30\nmaze everywhere ridge 9\nmaze circle 99,0 5 ridge 0.2"
+  for (ridge, most, too_much) in [
+    ("2", "1", "1.001"),
+    ("2.001", "1", "1.0006"),
+    ("0.7", "0.35", "0.351"),
+    ("20", "4.5", "100000"),
+  ] {
+    text = "{zones}\nspots circle 0,0 9 ridge {ridge}\npad"
+    expect mistake_in("{text} {most}") == "none"
+    expect mistake_in("{text} {too_much}")
+      == "5: the padding can be at most half of the narrowest ridge, which allows {most} mm"
+  }
+
+  expect parse("{zones}\npad 4.5004").pad == 4500
+}

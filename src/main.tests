@@ -218,3 +218,21 @@ test "a `join` that can't be made exits with 1, names its line and saves nothing
     for name in pictures.names { expect read_file_bytes("out/{name}") is none }
   })
 }
+
+test "a `pad` that can't be used exits with 1, names its line and saves nothing" with scenarios {
+  with_tool(() => {
+    (text, line, reason) = each(
+      (
+        "outline rectangle 0,0 80,60\npad 1.01\nmaze everywhere ridge 4\nspots circle 40,30 15 ridge 2\n",
+        2,
+        "half",
+      ),
+      ("outline rectangle 0,0 80,60\nridge 3\npad -0.2\nspots everywhere\n", 3, "expected"),
+      ("outline rectangle 0,0 80,60\nridge 3\npad 0.3\nspots everywhere\npad 0.3\n", 5, "already"),
+    )
+    result = run_design(text)
+    expect result.exit_code == 1 and result.stdout == ""
+    expect result.stderr.starts_with("coral: line {line}: ") and result.stderr.contains(reason)
+    for name in pictures.names { expect read_file_bytes("out/{name}") is none }
+  })
+}
