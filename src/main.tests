@@ -236,3 +236,86 @@ test "a `pad` that can't be used exits with 1, names its line and saves nothing"
     for name in pictures.names { expect read_file_bytes("out/{name}") is none }
   })
 }
+
+test "padded spots are measured on the padded stencil" with scenarios {
+  set_time_limit(120s)
+  with_tool(() => {
+    text = "outline rectangle 0,0 80,60\nridge 3\npad 0.3\nspots everywhere\n"
+    stdout = """
+      line 4, spots: asked for 3.00 mm, padded to 3.60 mm, measured 3.54 mm
+        used trial 5 of 6: feed 0.031, kill 0.0625, spread 0.455 grew 3.01 mm spots
+      stencil: 86.10 mm by 66.00 mm, or 574 by 440 pixels
+        cleaned away 0 specks under 1.50 mm
+
+      """
+    expect run_design(text) == CommandResult { exit_code: 0, stdout }
+  })
+}
+
+test "`pad` may come first, and a zone may have its own ridge" with scenarios {
+  set_time_limit(120s)
+  with_tool(() => {
+    text = "pad 0.5\noutline circle 0,0 40\nspots everywhere ridge 4\n"
+    stdout = """
+      line 3, spots: asked for 4.00 mm, padded to 5.00 mm, measured 4.82 mm
+        used trial 6 of 6: feed 0.034, kill 0.0635, spread 0.444 grew 3.96 mm spots
+      stencil: 88.00 mm by 88.00 mm, or 440 by 440 pixels
+        cleaned away 0 specks under 2.00 mm
+
+      """
+    expect run_design(text) == CommandResult { exit_code: 0, stdout }
+  })
+}
+
+test "a hidden zone isn't padded, and doesn't limit the padding" with scenarios {
+  set_time_limit(120s)
+  with_tool(() => {
+    text = "outline rectangle 0,0 120,70\nridge 3\nspots everywhere\nmaze circle 60,35 22\nmaze circle 200,35 10 ridge 0.5\npad 0.45\n"
+    stdout = """
+      line 3, spots: asked for 3.00 mm, padded to 3.90 mm, measured 3.87 mm
+        used trial 5 of 6: feed 0.031, kill 0.0625, spread 0.455 grew 3.01 mm spots
+      line 4, maze: asked for 3.00 mm, padded to 3.90 mm, measured 3.82 mm
+        used trial 3 of 3: feed 0.042, kill 0.0615, spread 0.640 grew 2.98 mm maze
+      line 5, maze: asked for 0.50 mm, missed: it's outside the outline, under later zones or too small to show
+      stencil: 126.00 mm by 76.05 mm, or 840 by 507 pixels
+        cleaned away 0 specks under 1.50 mm
+
+      """
+    expect run_design(text) == CommandResult { exit_code: 0, stdout }
+  })
+}
+
+test "a padded zone's miss goes by its padded width" with scenarios {
+  set_time_limit(120s)
+  with_tool(() => {
+    text = "outline rectangle 0,0 60,60\nridge 2\npad 0.2\nspots everywhere\nspots circle 30,30 9 ridge 4\n"
+    stdout = """
+      line 4, spots: asked for 2.00 mm, padded to 2.40 mm, measured 2.35 mm
+        used trial 6 of 6: feed 0.034, kill 0.0635, spread 0.444 grew 1.98 mm spots
+      line 5, spots: asked for 4.00 mm, padded to 4.40 mm, measured 3.08 mm, missed: 1.32 mm too narrow
+        used trial 7 of 9: feed 0.028, kill 0.061, spread 1.726 grew 4.03 mm spots
+      stencil: 64.00 mm by 64.00 mm, or 640 by 640 pixels
+        cleaned away 0 specks under 1.00 mm
+
+      """
+    expect run_design(text) == CommandResult { exit_code: 0, stdout }
+  })
+}
+
+test "`pad 0` changes no picture, and nothing in the report" with scenarios {
+  set_time_limit(120s)
+  with_tool(() => {
+    text = "outline rectangle 0,0 60,60\nridge 3\npad 0\nmaze everywhere\n"
+    stdout = """
+      line 4, maze: asked for 3.00 mm, measured 2.84 mm
+        used trial 3 of 3: feed 0.042, kill 0.0615, spread 0.640 grew 2.98 mm maze
+      stencil: 66.00 mm by 66.00 mm, or 440 by 440 pixels
+        cleaned away 0 specks under 1.50 mm
+
+      """
+    expect run_design(text) == CommandResult { exit_code: 0, stdout }
+    padded = pictures.names.map(name => read_file_bytes("out/{name}"))
+    expect run_design(text.replace("pad", "#")) == CommandResult { exit_code: 0, stdout }
+    expect pictures.names.map(name => read_file_bytes("out/{name}")) == padded
+  })
+}

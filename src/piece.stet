@@ -4,6 +4,7 @@ import ./develop
 import ./dish { Chemistry }
 import ./gauge
 import ./grid { Grid }
+import ./padding
 import ./patches
 import ./sheet { Place, Sheet }
 import ./stencil { Stencil }
@@ -25,7 +26,8 @@ pub fn make(design: Design, sheet: Sheet, seed: Int) -> Piece {
       and identical(zone.choice, trials.choose(wish, sheet.cell))
   }
 
-  // The stencil is the one that grows from the trial that each zone names.
+  // The stencil is the one that grows from the trial that each zone names. Padding starts from
+  // that stencil, and only adds to it. Less than a pixel adds nothing.
   claim if succeeds {
     named = result.zones.map(zone => zone.choice.trials[zone.choice.chosen].chemistry)
     (width, height) = (sheet.places.width, sheet.places.height)
@@ -38,10 +40,10 @@ pub fn make(design: Design, sheet: Sheet, seed: Int) -> Piece {
       }
     }
 
-    identical(
-      result.stencil,
-      stencil.cut(ridges, sheet.places, sheet.smallest_patch, sheet.joined?.bridges),
-    )
+    unpadded = stencil.cut(ridges, sheet.places, sheet.smallest_patch, sheet.joined?.bridges)
+    identical(result.stencil, pad(unpadded, design.pad, sheet))
+      and (design.pad >= sheet.pixel or identical(result.stencil, unpadded))
+      and stencil.keeps_ridges(result.stencil.ridges.cells, unpadded.ridges.cells)
   }
 
   // It lies square on the sheet, keeps to the zones and has no specks.
@@ -70,7 +72,8 @@ pub fn make(design: Design, sheet: Sheet, seed: Int) -> Piece {
 
   places = sheet.places
   ridges = grow_ridges(sheet, choices.map(choice => choice.trial().chemistry), seed)
-  cut = stencil.cut(ridges, places, sheet.smallest_patch, sheet.joined?.bridges)
+  unpadded = stencil.cut(ridges, places, sheet.smallest_patch, sheet.joined?.bridges)
+  cut = pad(unpadded, design.pad, sheet)
 
   widths = gauge.widths(cut.ridges, places, wishes.size, sheet.joined?.seams)
   has_ridges = zones_with_ridges(cut.ridges.cells, places.cells, wishes.size)
@@ -91,6 +94,14 @@ fn grow_ridges(sheet: Sheet, chemistries: [Chemistry], seed: Int) -> Grid<Bool> 
     else return develop.ridges(dish.grow(sheet.plan, chemistries, seed), width, height, scale)
   coral = dish.grow(joined.wrap.plan, chemistries, seed, joined.wrap)
   develop.joined_ridges(coral, joined.wrap.seams, width, height, scale)
+}
+
+// Padding can reach bare surface and leave new specks, so the stencil is cut again.
+fn pad(take unpadded: Stencil, amount: Microns, sheet: Sheet) -> Stencil {
+  if amount < sheet.pixel { return unpadded }
+
+  ridges = padding.spread(unpadded.ridges, F64(amount) / F64(sheet.pixel))
+  stencil.cut(ridges, sheet.places, sheet.smallest_patch, sheet.joined?.bridges, unpadded)
 }
 
 // Zones with the same wish share their trials.

@@ -17,15 +17,15 @@ test "a zone shows its measured width and the trial that it used, or else every 
   first = "line 4, maze: asked for 3.00 mm, measured 3.10 mm\n"
   unused = "       trial 1 of 2: feed 0.037, kill 0.06, spread 0.500 grew nothing\n"
   used = "  used trial 2 of 2: feed 0.037, kill 0.06, spread 0.500 grew 2.95 mm maze\n"
-  expect zone(grown_at(3100), false) == first + used
-  expect zone(grown_at(3100), true) == first + unused + used
+  expect zone(grown_at(3100), 0, false) == first + used
+  expect zone(grown_at(3100), 0, true) == first + unused + used
 }
 
 test "a miss is named, with its size" {
-  expect outcome(grown_at(3300)) == "measured 3.30 mm"
-  expect outcome(grown_at(3310)) == "measured 3.31 mm, missed: 0.31 mm too wide"
-  expect outcome(grown_at(1200)) == "measured 1.20 mm, missed: 1.80 mm too narrow"
-  expect outcome(grown_at(none)) == "missed: no ridges are left to measure"
+  expect outcome(grown_at(3300), 3000) == "measured 3.30 mm"
+  expect outcome(grown_at(3310), 3000) == "measured 3.31 mm, missed: 0.31 mm too wide"
+  expect outcome(grown_at(1200), 3000) == "measured 1.20 mm, missed: 1.80 mm too narrow"
+  expect outcome(grown_at(none), 3000) == "missed: no ridges are left to measure"
 }
 
 test "a hidden zone has one line, in its place among the others" {
@@ -34,15 +34,15 @@ test "a hidden zone has one line, in its place among the others" {
   made = Piece { stencil: cut, zones: [grown_at(3100)] }
   lists_trials = each(true, false)
   rest = "spots: asked for 0.80 mm, missed: it's outside the outline, under later zones or too small to show\n"
-  expect entries(made, hidden, lists_trials).map(entry => entry.text)
-    == ["line 2, {rest}", zone(grown_at(3100), lists_trials), "line 7, {rest}"]
+  expect entries(made, hidden, 0, lists_trials).map(entry => entry.text)
+    == ["line 2, {rest}", zone(grown_at(3100), 0, lists_trials), "line 7, {rest}"]
 }
 
 test "the measured width is reported, however far off it is" (
   measured: Microns,
   lists_trials: Bool,
 ) {
-  expect zone(grown_at(measured), lists_trials).contains("measured {length(measured)}")
+  expect zone(grown_at(measured), 0, lists_trials).contains("measured {length(measured)}")
 }
 
 test "the reason for having no width is true of each zone's own pixels" {
@@ -72,7 +72,7 @@ test "the reason for having no width is true of each zone's own pixels" {
       "no ridges are left to measure"
     }
 
-    expect outcome(grown) == "missed: {reason}"
+    expect outcome(grown, 4000) == "missed: {reason}"
     reasons.add(reason)
   }
 
@@ -84,4 +84,18 @@ test "a fan of a full turn lies flat, however its angles round" {
   wanted = design.parse("outline fan 0,0 10 30 {angles}\njoin sides\nmaze everywhere ridge 3")
   expect wanted.joint.map(joined_piece)
     == "a bowl 60.00 mm across at one end, 20.00 mm at the other, and 0.00 mm tall"
+}
+
+test "a padded zone gives its wish plus twice the amount, and a miss goes by that" {
+  for (measured, rest) in [
+    (some(3540), "measured 3.54 mm"),
+    (some(3960), "measured 3.96 mm"),
+    (some(3970), "measured 3.97 mm, missed: 0.37 mm too wide"),
+    (some(3240), "measured 3.24 mm"),
+    (some(3000), "measured 3.00 mm, missed: 0.60 mm too narrow"),
+    (none, "missed: no ridges are left to measure"),
+  ] {
+    expect zone(grown_at(measured), 300, false).lines()[0]
+      == "line 4, maze: asked for 3.00 mm, padded to 3.60 mm, {rest}"
+  }
 }

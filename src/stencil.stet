@@ -74,6 +74,12 @@ pub spec fn keeps_to_zones(ridges: [Bool], places: [Place]) -> Bool {
   }
 }
 
+pub spec fn keeps_ridges(after: [Bool], before: [Bool]) -> Bool {
+  after.size == before.size and every i in 0..before.size {
+    if before[i] { after[i] }
+  }
+}
+
 fn is_kept(unpadded: Stencil?, at: Int) -> Bool {
   unpadded is some(stencil) and stencil.ridges.cells.get(at) == true
 }
