@@ -1,14 +1,15 @@
 // Spreads ridges into the grooves beside them.
 import ./grid { Grid }
-import ./seams { center_of }
+import ./seams { Seams, center_of }
 import ./shape { Point }
 
 // Added to a squared radius, so that rounding can't leave out a pixel that's exactly that far away.
 // With lengths in whole microns, one that's further is so by at least 25 times this.
 const rounding = 1e-6
 
-// Adds each pixel whose center is at most `radius` pixels from the center of a ridge's.
-pub fn spread(ridges: Grid<Bool>, radius: F64) -> Grid<Bool> {
+// Adds each pixel whose center is at most `radius` pixels from the center of a ridge's. If the
+// piece has `seams`, that may be over one.
+pub fn spread(ridges: Grid<Bool>, radius: F64, seams: Seams? = none) -> Grid<Bool> {
   claim result.width == ridges.width and result.height == ridges.height
   claim every i in 0..ridges.cells.size {
     if ridges.cells[i] { result.cells[i] }
@@ -17,7 +18,33 @@ pub fn spread(ridges: Grid<Bool>, radius: F64) -> Grid<Bool> {
   var padded = copy ridges, discs = Discs.over(ridges, radius)
   each_edge_pixel(ridges, center => discs.add(center))
   discs.each_covered(at => { padded.cells[at] = true })
+  if seams is some(joined) {
+    for page in 0..joined.pages.size {
+      each_reached_over_seam(ridges, radius, joined, page, at => { padded.cells[at] = true })
+    }
+  }
+
   padded
+}
+
+// Each page is done by itself, since what lies beyond one end of a wide fan is its other end.
+fn each_reached_over_seam(
+  ridges: Grid<Bool>,
+  radius: F64,
+  seams: Seams,
+  page: Size,
+  visit: fn(Size),
+) {
+  var discs = Discs.over(ridges, radius)
+  each_edge_pixel(ridges, center => {
+    for view in seams.views(seams.locate(center), radius)[1..] {
+      if view.page == page { discs.add(view.point) }
+    }
+  })
+
+  discs.each_covered(at => {
+    if seams.locate(center_of(at % ridges.width, at / ridges.width)).page == page { visit(at) }
+  })
 }
 
 // The part of a ridge that's nearest to any groove is on its edge.

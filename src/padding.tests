@@ -1,4 +1,8 @@
+import vectors { vec2 }
+import ./design
 import ./drawing { picture }
+import ./joined { Outline, awkward }
+import ./sheet
 
 test "a pixel that's exactly the radius away is added, and a further one isn't" {
   dot = picture("..... ..... ..#.. ..... .....")
@@ -44,4 +48,49 @@ test "a wide disc is exact to the micron" {
   dot = Grid.filled_by(1001, 1001, (x, y) => x == 0 and y == 0)
   (amount, pixel) = (each(198_999, 199_000, 199_001), each(199, 200))
   expect spread(dot, F64(amount) / F64(pixel)) == spread_slowly(dot, amount, pixel)
+}
+
+type Amount = Int where 200 <= it <= 2000
+
+// There's a blot beside one end of the outline, one in a corner of the other, and one halfway. A
+// pixel is 0.2 mm.
+fn expect_spread_on_joined_piece(outline: Outline, amount: Amount) {
+  laid_out = sheet.lay_out(design.parse("{outline.lines()}maze everywhere ridge 4"))
+  places = laid_out.places
+  points = Grid.filled_by(places.width, places.height, (x, y) => {
+    laid_out.origin + vec2(F64(x) + 0.5, F64(y) + 0.5).scale(0.2)
+  })
+
+  blots =
+    [(0.02, 0.5), (0.99, 0.02), (0.5, 0.7)].map(((around, down)) => outline.point_at(around, down))
+  ridges = Grid.filled_by(places.width, places.height, (x, y) => {
+    places.at(x, y) is :zone(_) and blots.any(blot => (points.at(x, y) - blot).length() < 0.7)
+  })
+
+  var black = List<(F64, F64)>()
+  for at, point in points.cells {
+    if ridges.cells[at] { black.push(outline.shares(point)) }
+  }
+
+  padded = spread(ridges, F64(amount) / 200.0, laid_out.joined?.seams)
+  for at, point in points.cells {
+    if places.cells[at] is not :zone(_) { continue }
+
+    here = outline.shares(point)
+    is_near = black.any(each => outline.distance(here, each) <= F64(amount) / 1000.0 + 1e-7)
+    expect (at, padded.cells[at]) == (at, is_near)
+  }
+}
+
+test "ridges spread over any seam by the distance on the joined piece" (
+  outline: Outline,
+  amount: Amount,
+) {
+  set_time_limit(120s)
+  expect_spread_on_joined_piece(outline, amount)
+}
+
+test "they do so on a fan whose ends touch or nearly touch" {
+  set_time_limit(120s)
+  expect_spread_on_joined_piece(awkward[each(0..awkward.size)], each(900, 2000))
 }

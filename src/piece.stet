@@ -100,7 +100,7 @@ fn grow_ridges(sheet: Sheet, chemistries: [Chemistry], seed: Int) -> Grid<Bool> 
 fn pad(take unpadded: Stencil, amount: Microns, sheet: Sheet) -> Stencil {
   if amount < sheet.pixel { return unpadded }
 
-  ridges = padding.spread(unpadded.ridges, F64(amount) / F64(sheet.pixel))
+  ridges = padding.spread(unpadded.ridges, F64(amount) / F64(sheet.pixel), sheet.joined?.seams)
   stencil.cut(ridges, sheet.places, sheet.smallest_patch, sheet.joined?.bridges, unpadded)
 }
 

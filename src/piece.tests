@@ -63,3 +63,33 @@ test "a button that's four spots across isn't left blank" {
   wanted = design.parse("outline circle 0,0 6\nspots everywhere ridge 3")
   expect make(wanted, sheet.lay_out(wanted), 1).stencil.ridges.cells.has(true)
 }
+
+test "a padded mug's ridges spread over its seam" {
+  set_time_limit(120s)
+  text = "outline rectangle 0,0 20,40\njoin sides\nspeck 0\nspots everywhere ridge 4\n"
+  (plain, padded) = (design.parse(text), design.parse(text + "pad 1.2"))
+  laid_out = sheet.lay_out(plain)
+  before = make(plain, laid_out, 1).stencil.ridges
+  after = make(padded, sheet.lay_out(padded), 1).stencil.ridges
+
+  // The padding is 6 pixels, and the mug is 100 around.
+  var from_over_seam = 0
+  for at, place in laid_out.places.cells {
+    (x, y) = (at % before.width, at / before.width)
+    reached = [0, -100, 100].map(lap => is_within_six(before, x + lap, y))
+    expect after.cells[at] == (place is :zone(_) and reached.has(true))
+    from_over_seam += Int(after.cells[at] and not reached[0])
+  }
+
+  expect from_over_seam > 0
+}
+
+fn is_within_six(ridges: Grid<Bool>, x: Int, y: Int) -> Bool {
+  for dy in -6..=6 {
+    for dx in -6..=6 {
+      if dx * dx + dy * dy <= 36 and ridges.get(x + dx, y + dy) == true { return true }
+    }
+  }
+
+  false
+}
