@@ -88,3 +88,93 @@ All use `ridge 3`.
   mixed. A picture that's a symbolic link stops the save, with exit 3.
 - Large designs: a joined 1.4 m tile with 80 mm ridges and `pad 40` (49 s), a curve through 5,000
   points (30 s), 784 bare dots (2 s), 100 nested zones (5 s), and widths twenty times apart (27 s).
+
+## 2027-01-07, second review, at de57bab
+
+Two more bugs, both in how spots grow when there's more than one zone of them. No code has changed
+since the review above, so its bugs 1 and 2 are still open.
+
+### Bug 3: two sizes of spots grow a solid ridge between them
+
+    outline circle 0,0 75
+    spots everywhere ridge 4
+    spots circle 0,0 45 ridge 2
+
+**Right answer:** large spots around small ones, and nothing else, since no maze was asked for.
+NOTES.md says that "Spots have no frame", and allows only that "A few spots are caught as they divide".
+
+**What it did:** it drew a ridge about 3 mm wide nearly all the way around the inner circle, in two
+pieces, of which the longer is over 200 mm. It exits with 0, and reports two hits, "measured 4.01 mm"
+and "measured 1.98 mm". Seeds 1 to 6 all do it.
+
+- It happens with the sizes swapped, and with 2 mm spots beside 6 or 8 mm ones. With 4 mm spots around
+  3 mm ones, there's one ridge of about 25 mm. With 3 and 5 mm, there's none.
+- A straight border does it too. This tile gets a bar down its middle, in pieces of 80 and 32 mm:
+
+      outline rectangle 0,0 120,120
+      spots everywhere ridge 2
+      spots rectangle 60,0 120,120 ridge 4
+
+- A bare line avoids it, as with `bare circle 0,0 46` before line 3 of the first design.
+
+### Bug 4: spots that are drawn as narrow bands die out, and leave the piece partly or wholly blank
+
+A coaster whose spots get finer toward the middle:
+
+    outline circle 0,0 32
+    spots circle 0,0 32 ridge 5
+    spots circle 0,0 28 ridge 4.75
+    spots circle 0,0 24 ridge 4.5
+    spots circle 0,0 20 ridge 4.25
+    spots circle 0,0 16 ridge 4
+    spots circle 0,0 12 ridge 3.75
+    spots circle 0,0 8 ridge 3.5
+    spots circle 0,0 4 ridge 3.25
+
+**Right answer:** spots all over. A thin band may miss its own width, but the bands make one open
+surface, with nothing bare in it. NOTES.md says that "Ridges run on across the border between two
+zones", and lets spots fail only in "a part that's no more than about two spots across".
+
+**What it did:** the left half has no spots outside a solid ring in the middle, which looks like bug 3.
+It's saved with exit 0. Three zones are called misses, but nothing says that half of the piece is empty.
+
+The widths needn't differ. Take `outline circle 0,0 60` and `ridge 4`, and cover it with nested lines of
+`spots circle 0,0 R`, with R going down from 60 in equal steps. Each of these asks for the same piece:
+
+| Zones | Step | Spots grown with seeds 1, 2, 3 and 4 |
+|-|-|-|
+| 1 | | 201, 202, 200, 206 |
+| 20 | 3 mm | 102, 24, 129, 124 |
+| 30 | 2 mm | 19, none, none, none |
+| 40 | 1.5 mm | none with any |
+
+With 20 zones and seed 1, half of the plate is empty, and 19 of the 20 are reported as hits. Where none
+grow, it exits with 1 and says "the stencil would be blank". Straight bands do it too: a 150 by 24 mm
+strip of 5 mm spots has 33 as one zone. As six bands of 4 mm, it has none with seed 2, and 7 with seed 5.
+Bands that were wider than a spot filled the piece, and so did bands of maze.
+
+### For the owner to decide
+
+1. **The stencil doesn't show the outline.** With spots, or a bare rim, nothing on `stencil.svg` says
+   where the piece's edge is, so there's no line to cut along or to place it by. Should there be one?
+2. **A sliver with no pixel can spoil another zone.** On `outline rectangle 0,0 60,60` with
+   `maze everywhere ridge 6`, add `spots rectangle 59.99,0 90,60 ridge 1`. The 0.01 mm that shows isn't
+   hidden, so the maze comes out at 4.31 mm, and takes 15 s. The miss is reported, but not its reason.
+3. **A slip of 0.1 mm between two zones slices every ridge that crosses it.** On that outline, with
+   `ridge 3`, try `maze rectangle 0,0 30.02,60` and `maze rectangle 30.12,0 60,60`. A white hairline runs
+   from top to bottom, and both zones are hits. Should the report mention unmarked surface that thin?
+4. **A maze can be plain rings or stripes, and pass.** `maze circle 60,60 35 ridge 8`, in a 120 mm square
+   of 2 mm spots, is a bull's-eye. A 12 mm square of 3 mm maze with `join all` is straight bars.
+
+### What else I tried
+
+- Each pairing of mazes and spots at three and four times the width, rings of spots from 2 to 4 spots
+  wide, and grids of 121 walled rooms. Only parts of about two spots across had gaps, as NOTES.md allows.
+- The reported width of spots against their area on the stencil, from 0.3 to 15 mm, with and without
+  padding. They agree within about 1%.
+- Joined fans and tiles with widths three times apart, the smallest joins allowed, a nearly straight fan,
+  and a bare line on a seam, all by eye. Full-turn fans, and a ring with no hole. One SVG in a browser.
+- Twenty odd texts, such as CRLF, UTF-16, decimal commas, a design given twice and one 99 m from the
+  origin. Each was read rightly or refused, except that a lone CR or U+2028 doesn't end a comment.
+- Odd `--out` folders (empty, a file, a link, `..`, not UTF-8), and a full disk for the report.
+- Time: a 1.19 m maze took 28 s, and a 300 mm plate with 13 widths from 2 to 8 mm took 54 s.
