@@ -1,5 +1,6 @@
 # Runs $PROGRAM on a design, and reads what it saved, with none of the program's own code.
 import collections
+import filecmp
 import itertools
 import math
 import os
@@ -7,14 +8,23 @@ import re
 import subprocess
 
 
+def run(name, design, *options):
+    """Saves the pictures in the folder `name`, and returns the report."""
+    with open(f"{name}.coral", "w") as file:
+        file.write(design)
+    return subprocess.check_output([os.environ["PROGRAM"], f"{name}.coral", "--out", name, *options], text=True)
+
+
+def check_same_pictures(first, second):
+    for picture in "stencil.ppm", "stencil.svg", "preview.ppm":
+        assert filecmp.cmp(f"{first}/{picture}", f"{second}/{picture}", shallow=False), f"{picture} differs"
+
+
 class Piece:
     """`corner` is where the pictures' top left should be, and `pixel` a pixel's side, in mm."""
 
     def __init__(self, name, design, corner, pixel, options=()):
-        with open(f"{name}.coral", "w") as file:
-            file.write(design)
-        command = [os.environ["PROGRAM"], f"{name}.coral", "--out", name, *options]
-        self.report = subprocess.check_output(command, text=True)
+        self.report = run(name, design, *options)
         self.name, self.corner, self.pixel = name, corner, pixel
 
         self.width, self.height, stencil = read_ppm(f"{name}/stencil.ppm")
