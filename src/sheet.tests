@@ -266,3 +266,91 @@ test "zones that meet over bare surface get no line between them" (
     }
   }
 }
+
+type Marking = maze | spots | bare
+type Tenths = Int where 0 <= it <= 100
+type ArcRadius = Int where 12 <= it <= 400
+
+// The straight ones run through the centers of cells and pixels, or would with an angle of 45.
+type SharedEdge =
+  | diagonal(overhang: Tenths)
+  | rays(from: figure.Angle, sweep: figure.Sweep)
+  | eighths(from: figure.Angle)
+  | arc(radius: ArcRadius, slant: Tenths)
+
+// Two shapes that cover the square from 0,0 to 20,20 between them.
+fn SharedEdge.sides(self) -> (Text, Text) {
+  match self {
+    :diagonal(overhang) => {
+      (low, high) = (-F64(overhang) / 10.0, 20.0 + F64(overhang) / 10.0)
+      (
+        "polygon {low},{low} {high},{low} {high},{high}",
+        "polygon {low},{low} {high},{high} {low},{high}",
+      )
+    }
+    :rays(from, sweep) => {
+      (start, end) = (from.floor_mod(360), from.floor_mod(360) + sweep % 359 + 1)
+      ("fan 10,10 0 15 {start} {end}", "fan 10,10 0 15 {end - 360} {start}")
+    }
+    :eighths(from) => SharedEdge.rays(from / 45 * 45, 134).sides()
+    :arc(radius, slant) => {
+      (center, half) = ("{F64(slant) / 10.0},{10 + radius}", min(2000 / radius, 170))
+      ("circle {center} {radius}", "fan {center} {radius} {radius + 20} {-half} {half}")
+    }
+  }
+}
+
+// The line of the zone that each pixel and cell of that square is in, or 0 if nothing grows there.
+fn lines_in_square(text: Str) -> List<Int> {
+  wanted = design.parse(text)
+  sheet = lay_out(wanted)
+  line_of = wanted.wishes().map(((line, _)) => line)
+  pixels = Grid.filled_by(98, 98, (x, y) => sheet.places.at(x + 21, y + 21).zone_number())
+  cells = Grid.filled_by(30, 30, (x, y) => sheet.plan.at(x + 6, y + 6))
+  (pixels.cells + cells.cells).map(zone => zone.map(number => line_of[number]) else 0)
+}
+
+test "zones that share an edge are laid out as if the earlier ran on under the later" (
+  edge: SharedEdge,
+  is_swapped: Bool,
+  ground: Marking?,
+  earlier: Marking,
+  later: Marking,
+) {
+  set_time_limit(120s)
+  var (first, second) = edge.sides()
+  if is_swapped { swap(edit first, edit second) }
+
+  // The ground shows at the far end of the tile, and something always grows there.
+  tile = "outline rectangle 0,0 70,20\nridge 4\n{ground?.name else "#"} everywhere\n{earlier.name}"
+  rest = "\n{later.name} {second}\nmaze circle 68,2 1 ridge 5"
+  is_same = lines_in_square("{tile} {first}{rest}") == lines_in_square("{tile} everywhere{rest}")
+  expect is_same
+}
+
+test "a fan of a full turn leaves no gap where it meets itself" (from: figure.Angle) {
+  set_time_limit(120s)
+  start = from / 45 * 45
+  text = "outline rectangle 0,0 20,20\nmaze fan 10,10 0 15 {start} {start + 360} ridge 4"
+  expect not lines_in_square(text).has(0)
+}
+
+test "a real gap between two zones stays bare, even if it only has room for the pixels' centers" {
+  // Both gaps have the center of pixel 70,70, which is 10.1,10.1.
+  zones = each(
+    "maze polygon 0.0001,0 20.0001,20 20,0\nspots polygon -0.0001,0 19.9999,20 0,20",
+    "maze circle 10.1,20.1 9.9975\nspots ring 10.1,20.1 10.0025 30",
+  )
+  expect sheet_of("outline rectangle 0,0 20,20\nridge 4\n{zones}").places.at(70, 70) == :bare
+}
+
+test "a pixel that's right on a zone's free edge, or in its corner, isn't added to it" {
+  // The centers of pixels are at odd sixteenths, which floats have exactly.
+  corners = "0,0 5.0625,0 5.0625,5.0625 10,5.0625 10,10 0,10"
+  places = sheet_of("outline rectangle 0,0 10,10\nmaze polygon {corners} ridge 2.5").places
+  expect [(59, 40), (60, 40), (60, 59), (60, 60)].map(((x, y)) => places.at(x, y))
+    == [:zone(0), :bare, :bare, :zone(0)]
+  corners_below = "0,0 10,0 10,5.0625 5.0625,5.0625 5.0625,10 0,10"
+  below = sheet_of("outline rectangle 0,0 10,10\nmaze polygon {corners_below} ridge 2.5").places
+  expect below.at(60, 60) == :bare
+}
