@@ -17,6 +17,7 @@ None.
 11. Joining changes nothing in a design without `join`: not its pictures, its report or its speed.
 12. With the same seed, padding gives me the same pattern, only fatter: what's black without it stays black.
 13. A design with `pad 0`, or without `pad`, keeps its pictures, its report and its speed.
+14. Zones that meet leave no bare surface between them.
 
 ## Other rules
 - In choosing the closest trial, pattern comes before width: a trial that grew the wished pattern beats any that didn't, and then the nearest width wins. A tie goes to the earlier trial.
@@ -32,7 +33,7 @@ None.
 - A few spots are caught as they divide, and aren't round.
 - The outline is never crossed, even by part of a pixel.
 - Ridges keep up to a pixel clear of whatever shows of a `bare` zone, even one with no width, or a gap between later zones. Unmarked surface is only kept to the nearest pixel. A bare line that's under a sixth of the narrowest ridge may just cut through ridges, and get no frame.
-- Zones that meet get no white line, even over a bare zone. So where there's an arc or a curve, a sliver of bare surface beside a later zone counts as covered if it's under 0.005 mm.
+- Where zones share an edge, the pictures are as if the earlier one ran on under the later, whatever is below them. So where there's an arc or a curve, a gap between zones, or a sliver of bare surface beside a later zone, may count as covered if it's under 0.005 mm. Any other gap stays bare.
 - An arc or a curve is drawn within 0.002 mm of the true one, whatever its size. Where a polygon or a curve crosses itself, a part that it goes around twice is outside it.
 - Pixels that only meet at a corner are separate patches. A black speck is erased and a white one is filled, but a white one that has bare or outside surface in it is widened instead.
 - If the stencil would be all white, the report is printed, nothing is saved, and the exit code is 1. Any older pictures stay.

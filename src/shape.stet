@@ -135,17 +135,28 @@ pub spec fn covers(spans: [Span], square: Int) -> Bool {
   any span in spans { span.start <= square < span.end }
 }
 
-// Changes each square whose center is less than `reach` squares from the shape's edge, both across
-// and down. It may change a square more than once.
+// Changes each square that's near the shape's edge, perhaps more than once.
 pub fn Shape.paint_edge<T>(self, frame: Frame, reach: F64, edit grid: Grid<T>, change: fn(edit T)) {
+  (width, height) = (grid.width, grid.height)
+  @each_near_edge(frame, reach, width, height, square => change(edit grid.cells[square]))
+}
+
+// Calls `visit` with each square whose center is less than `reach` squares from the shape's edge,
+// both across and down. It may visit a square more than once.
+pub fn Shape.each_near_edge(
+  self,
+  frame: Frame,
+  reach: F64,
+  width: Size,
+  height: Size,
+  visit: fn(Size),
+) {
   @each_edge((from, to) => {
     (a, b) = (frame.locate(from), frame.locate(to))
     (top, bottom) = (min(a.y, b.y), max(a.y, b.y))
-    for y in first_from(top - reach, grid.height)..first_from(bottom + reach, grid.height) {
+    for y in first_from(top - reach, height)..first_from(bottom + reach, height) {
       (left, right) = extent_near(a, b, F64(y), reach)
-      for x in first_from(left, grid.width)..first_from(right, grid.width) {
-        change(edit grid.cells[y * grid.width + x])
-      }
+      for x in first_from(left, width)..first_from(right, width) { visit(y * width + x) }
     }
   })
 }

@@ -173,7 +173,7 @@ fn paint(design: Design, frame: Frame, width: Size, height: Size) -> Grid<Place>
   // A square is outside unless the outline covers it. If it does, the top zone there decides.
   claim result.width == width and result.height == height
   claim every square, place in result.cells {
-    areas = design.zones.map(zone => (zone.area else design.outline).spans(frame, width, height))
+    areas = areas_of(design, frame, width, height)
     if covers(design.outline.spans(frame, width, height), square) {
       is_top_place(place, design.zones, areas, square)
     } else {
@@ -182,7 +182,7 @@ fn paint(design: Design, frame: Frame, width: Size, height: Size) -> Grid<Place>
   }
 
   inside = design.outline.spans(frame, width, height)
-  areas = design.zones.map(zone => (zone.area else design.outline).spans(frame, width, height))
+  areas = areas_of(design, frame, width, height)
   var places = List.filled(width * height, Place.outside), next_number: u32 = 0
   mark(edit places, inside, :bare, spared: none)
   for done, zone in design.zones {
@@ -201,6 +201,14 @@ fn paint(design: Design, frame: Frame, width: Size, height: Size) -> Grid<Place>
   }
 
   Grid { width, height, cells: places }
+}
+
+// The squares that each zone covers, whether it's on top there or not.
+fn areas_of(design: Design, frame: Frame, width: Size, height: Size) -> List<List<Span>> {
+  run_ons = hiding.run_ons(design.zones, frame, width, height)
+  List.filled_by(design.zones.size, i => {
+    (design.zones[i].area else design.outline).spans(frame, width, height) + run_ons[i]
+  })
 }
 
 // Whether `place` stands for the last zone whose area covers the square, or is bare if none does.
