@@ -128,3 +128,47 @@ test "a room grows even if its spots take, and starve much later" {
   (side, seed) = each((23, 0), (24, 11))
   expect_every_room_to_grow(side, wall: 1, door: 0, is_round: true, chemistry: spots, seed: seed)
 }
+
+type Stripe = Int where 1 <= it <= 12
+type Slant = Int where -3 <= it <= 3
+type PartCount = Int where 2 <= it <= 9
+
+test "splitting zones into parts with the same chemistry changes nothing" (
+  stripe: Stripe,
+  slant: Slant,
+  parts: PartCount,
+  left: Bool,
+  right: Bool,
+  seed: Int,
+) {
+  set_time_limit(120s)
+  whole: Plan = Grid.filled_by(40, 30, (x, y) => {
+    if 0 < x < 39 and 0 < y < 29 { u32(Int(x >= 20)) } else { none }
+  })
+
+  split: Plan = Grid.filled_by(40, 30, (x, y) => {
+    whole.at(x, y).map(zone => u32(2 * ((y + slant * x).floor_div(stripe).floor_mod(parts)) + zone))
+  })
+
+  chemistries = [left, right].map(is_maze => if is_maze { maze } else { spots })
+  for_parts = List.filled_by(2 * parts, part => chemistries[part % 2])
+  is_same = grow(split, for_parts, seed) == grow(whole, chemistries, seed)
+  expect is_same
+}
+
+test "bands get no more seeds than a whole zone, whatever their sizes of spots" (
+  stripe: Stripe,
+  parts: PartCount,
+  seed: Int,
+) {
+  plan: Plan = Grid.filled_by(90, 90, (x, y) => {
+    if 0 < x < 89 and 0 < y < 89 { u32(y / stripe % parts) } else { none }
+  })
+
+  // Seeds that are two and a half ridges apart cover under a fifth of the floor.
+  sizes = List.filled_by(parts, part => Chemistry { ..spots, spread: 0.45 + 0.01 * F64(part) })
+  amounts = sow(plan, sizes, seed)
+  sown =
+    List.filled_by(90 * 90, cell => amounts[coral_index(cell, plan)]).count(coral => coral > 0.0)
+  expect 90 * 90 / 20 < sown < 90 * 90 / 5
+}
