@@ -18,6 +18,7 @@ None.
 12. With the same seed, padding gives me the same pattern, only fatter: what's black without it stays black.
 13. A design with `pad 0`, or without `pad`, keeps its pictures, its report and its speed.
 14. Zones that meet leave no bare surface between them.
+15. Splitting a zone into parts with the same wish never changes my pictures.
 
 ## Other rules
 - In choosing the closest trial, pattern comes before width: a trial that grew the wished pattern beats any that didn't, and then the nearest width wins. A tie goes to the earlier trial.

@@ -3,7 +3,7 @@ import ./dish { Chemistry }
 import ./joined { awkward }
 import ./sheet
 
-const maze = Chemistry { feed: 0.042, kill: 0.0615, spread: 0.64, wall_food: 1.0 }
+const maze = Chemistry { pattern: :maze, feed: 0.042, kill: 0.0615, spread: 0.64, wall_food: 1.0 }
 
 test "coral crosses a seam, and is the same on both sides of it" {
   set_time_limit(120s)

@@ -1,14 +1,16 @@
 // Two chemicals that spread and react in a dish, by the Gray-Scott model. Food is fed in
 // everywhere, and coral eats it to make more coral. Ridges form where the coral is thick.
 import random
+import ./gauge { Pattern }
 import ./grid { Grid }
 import ./rooms
 import ./wrap { Stitch, Wrap }
 
 // The settings of one zone.
 pub data Chemistry {
-  feed: F64,  // How fast food is topped up.
-  kill: F64,  // How fast coral dies.
+  pattern: Pattern,  // What it's meant to grow.
+  feed: F64,         // How fast food is topped up.
+  kill: F64,         // How fast coral dies.
   // How fast the food spreads. Coral spreads half as fast. A ridge's width goes by its square root.
   spread: F64,
   // The food that a wall offers. A well-fed wall grows a ridge along itself, like a frame.
@@ -185,9 +187,12 @@ fn sow(plan: Plan, chemistries: [Chemistry], seed: Int, wrap: Wrap? = none) -> L
 
     if is_near_a_seed[center] { continue }
 
+    // If each zone had seeds of its own, narrow bands would get so many that they'd all starve.
     width = chemistry.nominal_width()
     each_near(plan, wrap, center, 2.5 * width, i => {
-      if plan.cells[i] == zone { is_near_a_seed[i] = true }
+      if plan.cells[i] is some(other) and chemistries[other].pattern == chemistry.pattern {
+        is_near_a_seed[i] = true
+      }
     })
 
     each_near(plan, wrap, center, seed_radius * width, i => {

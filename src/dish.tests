@@ -1,4 +1,4 @@
-const maze = Chemistry { feed: 0.037, kill: 0.06, spread: 0.7, wall_food: 1.0 }
+const maze = Chemistry { pattern: :maze, feed: 0.037, kill: 0.06, spread: 0.7, wall_food: 1.0 }
 
 // A square with a wall around it, and another down its middle.
 fn two_rooms(size: Size) -> Plan {
@@ -77,7 +77,7 @@ test "a step over several bands matches the model's equations, at each cell's ow
   }
 }
 
-const spots = Chemistry { feed: 0.028, kill: 0.061, spread: 0.45, wall_food: 0.5 }
+const spots = Chemistry { pattern: :spots, feed: 0.028, kill: 0.061, spread: 0.45, wall_food: 0.5 }
 
 // In cells. A ridge or a spot is about six across, so a room always has space for one.
 type RoomSide = Int where 17 <= it <= 26

@@ -4,7 +4,7 @@ import ./stencil as cutting
 import ./trials { Choice }
 
 fn grown_at(measured: Microns?) -> GrownZone {
-  chemistry = Chemistry { feed: 0.037, kill: 0.06, spread: 0.5, wall_food: 1.0 }
+  chemistry = Chemistry { pattern: :maze, feed: 0.037, kill: 0.06, spread: 0.5, wall_food: 1.0 }
   tried = [
     Trial { chemistry, grown: none },
     Trial { chemistry, grown: Look { pattern: :maze, width: 2950 } },

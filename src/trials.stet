@@ -62,7 +62,7 @@ fn recipes(pattern: Pattern, spread: F64) -> List<Chemistry> {
     :spots => 0.5
   }
 
-  rates.map(((feed, kill)) => Chemistry { feed, kill, spread, wall_food })
+  rates.map(((feed, kill)) => Chemistry { pattern, feed, kill, spread, wall_food })
 }
 
 // `cell` is the side of one of the dish's cells.
