@@ -3,6 +3,7 @@ import vectors { vec2 }
 import ./gauge { Pattern }
 import ./hiding
 import ./joint { Joining, Joint }
+import ./parts
 import ./sheet
 import ./shape { Point, Shape }
 import ./trials { Look, Microns }
@@ -94,7 +95,7 @@ pub fn parse(text: Str) -> Design {
   joint = draft.join.map(join => finish_joint(join, outline, widest_ridge))
   speck = draft.speck else narrowest_ridge / 2
   pad = draft.pad.map(each => finish_pad(each, narrowest_ridge)) else 0
-  Design { outline, joint, zones, narrowest_ridge, speck, pad, hidden }
+  Design { outline, joint, zones: parts.redrawn(zones), narrowest_ridge, speck, pad, hidden }
 }
 
 fn finish_pad(pad: PadLine, narrowest_ridge: Microns) -> Microns {

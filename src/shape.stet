@@ -3,18 +3,24 @@ import vectors { vec2 }
 import ./grid { Grid }
 
 pub type Point = vectors.Vec2<F64>
+pub type Edge = (Point, Point)
 
 // Closed loops of straight edges. A point is inside if an odd number of loops surround it.
-// `is_round` says that the edges stand in for arcs or curves.
+// `is_round` says that the edges stand in for arcs or curves. `wholes` pairs an edge with a longer
+// one that it's part of, which then decides the squares that it passes between.
 pub type Shape {
   loops: List<List<Point>>,
   pub readonly is_round: Bool,
   pub readonly form: Form = :other,
+  wholes: List<(Edge, Edge)> = [],
 }
 
-// What a shape was drawn as, if it's one whose edges can be joined.
-pub type Form = rectangle | fan(Fan) | other
+// What a shape was drawn as, if it has arcs or its edges can be joined.
+pub type Form = rectangle | fan(Fan) | circles(center: Point, radii: List<F64>) | other
 pub data Fan { center: Point, inner: F64, outer: F64, from: F64, to: F64 }
+
+// Angles are in degrees, clockwise from straight up.
+pub data Arc { center: Point, radius: F64, from: F64, to: F64 }
 
 // A grid laid over the page: its top left corner, and the side of one of its squares.
 pub data Frame { origin: Point, pitch: F64 }
@@ -34,16 +40,53 @@ pub fn rectangle(a: Point, b: Point) -> Shape {
   Shape { ..polygon([a, vec2(b.x, a.y), b, vec2(a.x, b.y)]), form: :rectangle }
 }
 
-pub fn circle(center: Point, radius: F64) -> Shape { round([arc(center, radius, 0.0, 360.0)]) }
+pub fn circle(center: Point, radius: F64) -> Shape { circles(center, [radius]) }
 
-pub fn ring(center: Point, inner: F64, outer: F64) -> Shape {
-  round([arc(center, inner, 0.0, 360.0), arc(center, outer, 0.0, 360.0)])
+pub fn ring(center: Point, inner: F64, outer: F64) -> Shape { circles(center, [inner, outer]) }
+
+fn circles(center: Point, radii: [F64]) -> Shape {
+  loops = radii.map(radius => Arc { center, radius, from: 0.0, to: 360.0 }.corners(0.0, 360.0))
+  Shape { ..round(loops), form: :circles(center, radii) }
 }
 
 // Part of a ring, such as the wall of a bowl laid flat.
 pub fn fan(center: Point, inner: F64, outer: F64, from: F64, to: F64) -> Shape {
-  corners = arc(center, outer, from, to) + arc(center, inner, to, from)
-  Shape { ..round([corners]), form: :fan(Fan { center, inner, outer, from, to }) }
+  whole = Fan { center, inner, outer, from, to }
+  whole.drawn_along(whole.arc_at(outer), whole.arc_at(inner))
+}
+
+pub fn Fan.arc_at(self, radius: F64) -> Arc {
+  Arc { center: @center, radius, from: @from, to: @to }
+}
+
+// Draws the fan with the corners of two arcs that its own are part of.
+pub fn Fan.drawn_along(self, outer: Arc, inner: Arc) -> Shape {
+  back = Arc { ..inner, from: inner.to, to: inner.from }
+  Shape { ..round([outer.corners(@from, @to) + back.corners(@to, @from)]), form: :fan(self) }
+}
+
+pub fn Shape.drawn_along(self, wholes: [(Edge, Edge)]) -> Shape {
+  Shape { ..self, wholes: wholes.filter(((part, whole)) => part != whole) }
+}
+
+pub fn Shape.arcs(self) -> List<Arc> {
+  match @form {
+    :fan(fan) => [fan.arc_at(fan.outer), fan.arc_at(fan.inner)]
+    :circles(center, radii) => radii.map(radius => Arc { center, radius, from: 0.0, to: 360.0 })
+    :rectangle | :other => []
+  }
+}
+
+// The edges that don't stand in for an arc or a curve.
+pub fn Shape.straight_edges(self) -> List<Edge> {
+  var edges = List<Edge>()
+  @each_edge((from, to) => {
+    is_ray = @form is :fan(fan)
+      and ((from - fan.center).length() - (to - fan.center).length()).abs() > 2.0 * tolerance
+    if is_ray or not @is_round { edges.push((from, to)) }
+  })
+
+  edges
 }
 
 // A smooth loop that passes through each point (a Catmull-Rom spline).
@@ -71,13 +114,34 @@ pub fn curve(points: [Point]) -> Shape {
   round([corners])
 }
 
-// Angles are in degrees, clockwise from straight up.
-fn arc(center: Point, radius: F64, from: F64, to: F64) -> List<Point> {
-  edges = max(edges_needed(radius * (to - from).to_radians().powi(2)), least_edges_per_arc)
-  List.filled_by(edges + 1, i => {
-    angle = (from + (to - from) * F64(i) / F64(edges)).to_radians()
-    center + vec2(angle.sin(), -angle.cos()).scale(radius)
-  })
+// The corners of the part between two angles, whose ends may be partway along an edge. A full turn
+// carries on around.
+fn Arc.corners(self, start: F64, end: F64) -> List<Point> {
+  edges = max(edges_needed(@radius * (@to - @from).to_radians().powi(2)), least_edges_per_arc)
+  (first, last) = if (start, end) == (@from, @to) {
+    (0.0, F64(edges))
+  } else {
+    ((start - @from) / (@to - @from) * F64(edges), (end - @from) / (@to - @from) * F64(edges))
+  }
+
+  var corners: List<Point> = [@point_at(first, edges)], next = first.floor() + 1.0
+  while next < last {
+    corners.push(@corner(next, edges))
+    next += 1.0
+  }
+
+  corners + [@point_at(last, edges)]
+}
+
+// `position` counts edges from the arc's start.
+fn Arc.point_at(self, position: F64, edges: Int) -> Point {
+  before = @corner(position.floor(), edges)
+  before + (@corner(position.ceil(), edges) - before).scale(position - position.floor())
+}
+
+fn Arc.corner(self, number: F64, edges: Int) -> Point {
+  angle = (@from + (@to - @from) * number / F64(edges)).to_radians()
+  @center + vec2(angle.sin(), -angle.cos()).scale(@radius)
 }
 
 // For a path that's traced as t goes from 0 to 1, and whose second derivative is never longer than
@@ -115,8 +179,10 @@ pub fn Shape.spans(self, frame: Frame, width: Size, height: Size) -> List<Span> 
   var crossings = List.filled(height, List<F64>())
   @each_edge((from, to) => {
     (a, b) = (frame.locate(from), frame.locate(to))
+    whole = @wholes.first_where(((part, _)) => part == (from, to))?.1 else (from, to)
+    (start, end) = (frame.locate(whole.0), frame.locate(whole.1))
     for y in first_from(min(a.y, b.y), height)..first_from(max(a.y, b.y), height) {
-      crossings[y].push(x_at(a, b, F64(y)))
+      crossings[y].push(x_at(start, end, F64(y)))
     }
   })
 
