@@ -1,6 +1,6 @@
 #!/usr/bin/env python3
-# Checks on saved stencils that spots fill an area, however it's divided.
-from saved import check_same_pictures, run
+# Checks on saved stencils that spots fill an area, however it's divided, with no ridge along a border.
+from saved import Piece, bald_circle, check_same_pictures, longest_patch, run
 
 
 def check_split(head, parts, whole, wish, outcomes, stencil, seed):
@@ -34,3 +34,22 @@ check_split(
     "72.00 mm by 72.00 mm, or 360 by 360 pixels",
     "3",
 )
+
+
+def check_filled(radius, zones, narrowest, seed, bald, longest=None):
+    corner = -radius - narrowest
+    piece = Piece("made", f"outline circle 0,0 {radius}\n{zones}", (corner, corner), min(narrowest * 1000 // 20 / 1000, 0.2), ["--seed", seed])
+    assert not (center := bald_circle(piece, radius, bald)), f"it's bald at {center} with seed {seed}:\n{zones}"
+    if longest:
+        assert (length := longest_patch(piece)) <= longest, f"a ridge is {length:.0f} mm with seed {seed}:\n{zones}"
+    return piece
+
+
+# Large spots around small ones.
+plate = check_filled(75, "spots everywhere ridge 4\nspots circle 0,0 45 ridge 2\n", 2, "1", bald=10, longest=12)
+assert abs(plate.measured(2) / 4 - 1) < 0.05 and abs(plate.measured(3) / 2 - 1) < 0.05, plate.report
+
+# A coaster whose spots get finer toward the middle.
+FADING = "".join(f"spots circle 0,0 {32 - 4 * ring} ridge {5 - ring / 4}\n" for ring in range(8))
+for seed in "123":
+    check_filled(32, FADING, 3.25, seed, bald=15, longest=20)

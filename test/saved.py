@@ -121,3 +121,27 @@ def check_preview(piece, is_inside):
                 assert {shown} == near, f"{piece.name}: the preview has {shown} at {x},{y}"
                 seen.add(shown)
     assert seen == {"clay", "glaze", "table"}, piece.name
+
+
+def longest_patch(piece):
+    """How far the longest black patch reaches, in mm, in the best of twelve directions."""
+    directions = [(math.cos(turn * math.pi / 12), math.sin(turn * math.pi / 12)) for turn in range(12)]
+    longest = 0
+    for patch in patches(piece.ridges):
+        edge = [(x, y) for x, y in patch if (x - 1, y) not in piece.ridges or (x + 1, y) not in piece.ridges]
+        for dx, dy in directions:
+            along = [x * dx + y * dy for x, y in edge]
+            longest = max(longest, max(along) - min(along) + 1)
+    return longest * piece.pixel
+
+
+def bald_circle(piece, radius, across):
+    """The center of a circle that's `across` mm wide and has no ridge, on a round piece about 0,0."""
+    stride, reach = max(1, int(across / 30 / piece.pixel)), across / 2 / piece.pixel
+    steps = range(-int(reach), int(reach) + 1, stride)
+    disc = sorted(((dx, dy) for dx in steps for dy in steps if math.hypot(dx, dy) <= reach), key=lambda at: math.hypot(*at))
+    for y in range(0, piece.height, stride):
+        for x in range(0, piece.width, stride):
+            is_on_piece = math.hypot(*piece.center((x, y))) <= radius - across / 2
+            if is_on_piece and not any((x + dx, y + dy) in piece.ridges for dx, dy in disc):
+                return piece.center((x, y))
