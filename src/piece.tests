@@ -1,3 +1,6 @@
+import ./coverage
+import ./figure
+
 const halves = """
   outline rectangle 0,0 60,40
   maze everywhere ridge 2
@@ -92,4 +95,91 @@ fn is_within_six(ridges: Grid<Bool>, x: Int, y: Int) -> Bool {
   }
 
   false
+}
+
+// Widths are in tenths of a millimeter. The first band's is always the least, so a cell is 0.666 mm
+// and a pixel 0.2 mm.
+type Tenths = Int where 40 <= it <= 90
+type Recipe = Int where 0 <= it <= 2
+type BandTenths = Int where 8 <= it <= 300
+type Bands = rings | stripes(degrees: figure.Angle)
+type Sizes = List<(Tenths, Recipe)> where 1 <= it.size <= 3
+
+// What a trial might choose. It stands in for the trials, which take longer than the piece.
+fn chemistry_for(wish: Look, recipe: Recipe) -> Chemistry {
+  cells = F64(wish.width) / 666.0
+  match wish.pattern {
+    :maze => {
+      (feed, kill) = [(0.033, 0.058), (0.037, 0.06), (0.042, 0.0615)][recipe]
+      Chemistry { pattern: :maze, feed, kill, spread: (cells / 7.5).powi(2), wall_food: 1.0 }
+    }
+    :spots => {
+      (feed, kill) = [(0.028, 0.061), (0.031, 0.0625), (0.034, 0.0635)][recipe]
+      Chemistry { pattern: :spots, feed, kill, spread: (cells / 9.1).powi(2), wall_food: 0.5 }
+    }
+  }
+}
+
+// Covers a plate with bands that take the wishes in turn. Returns its ridges, and the same with all
+// that's off the plate as a ridge too.
+fn grow_bands(
+  bands: Bands,
+  band: BandTenths,
+  wishes: [(Look, Recipe)],
+  seed: Int,
+) -> (Grid<Bool>, Grid<Bool>) {
+  var text = "outline circle 0,0 36\n"
+  for number in 0..720.ceil_div(band) {
+    (wish, _) = wishes[number % wishes.size]
+    left = F64(number * band) / 10.0
+    area = match bands {
+      :rings => "circle 0,0 {max(36.0 - left, 0.0)}"
+      :stripes(degrees) => {
+        (sin, cos) = (F64(degrees).to_radians().sin(), F64(degrees).to_radians().cos())
+        corners = [(left - 36.0, -40.0), (40.0, -40.0), (40.0, 40.0), (left - 36.0, 40.0)]
+        "polygon {corners.map(((x, y)) => "{x * cos - y * sin},{x * sin + y * cos}").join(" ")}"
+      }
+    }
+
+    text.add("{wish.pattern.name} {area} ridge {F64(wish.width) / 1000.0}\n")
+  }
+
+  wanted = design.parse(text) catch e { panic("{e.message}") }
+  laid_out = sheet.lay_out(wanted) catch e { panic("{e.message}") }
+  chemistries = wanted.wishes().map(((_, wish)) => {
+    (_, recipe) = wishes.first_where(each => each.0 == wish) else panic("it's one of them")
+    chemistry_for(wish, recipe)
+  })
+
+  ridges = grow_ridges(laid_out, chemistries, seed)
+  (
+    ridges,
+    Grid.filled_by(
+      ridges.width,
+      ridges.height,
+      (x, y) => ridges.at(x, y) or laid_out.places.at(x, y) is :outside,
+    ),
+  )
+}
+
+fn expect_only_spots(bands: Bands, band: BandTenths, finest: Recipe, others: Sizes, seed: Int) {
+  sizes = [(40, finest)] + others
+  wishes = sizes.map(((tenths, recipe)) => (Look { pattern: :spots, width: 100 * tenths }, recipe))
+  (ridges, taken) = grow_bands(bands, band, wishes, seed)
+
+  // A spot that's dividing is up to two and a half times as long as it's wide.
+  widest = (sizes.map(size => size.0).max() else 0) / 2
+  expect coverage.longest_patch(ridges) < 3.5 * F64(widest)
+  expect not coverage.has_clear_circle(taken, 3 * widest / 2)
+}
+
+test "spots of any sizes fill their bands, with no ridge along a border" (
+  bands: Bands,
+  band: BandTenths,
+  finest: Recipe,
+  others: Sizes,
+  seed: Int,
+) {
+  set_time_limit(120s)
+  expect_only_spots(bands, band, finest, others, seed)
 }
