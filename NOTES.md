@@ -7,7 +7,7 @@ None.
 1. Nothing grows outside my outline, or where I asked for bare surface, however thin it is, and that leaves no speck.
 2. My stencil has exactly two colors: black for a ridge, and white for everything else.
 3. My stencil has no speck, of either color, below the size that I chose, whether it's flat or joined.
-4. Each zone is grown with the settings of the trial that came closest to my wish.
+4. Each zone is grown with the settings of the trial that came closest to my wish. Only within two of the larger spots of a border between two sizes of spots may they lie between the two zones'.
 5. The width that I'm told is the one measured on my stencil, padding and all, and I'm told it even when it misses.
 6. The same design and seed always give me the same pictures.
 7. The pictures in my folder are all of one piece, even after a run that failed.
@@ -19,12 +19,14 @@ None.
 13. A design with `pad 0`, or without `pad`, keeps its pictures, its report and its speed.
 14. Zones that meet leave no bare surface between them.
 15. Splitting a zone into parts with the same wish never changes my pictures.
+16. However I divide an area of spots, it fills, with no ridge along a border.
 
 ## Other rules
 - In choosing the closest trial, pattern comes before width: a trial that grew the wished pattern beats any that didn't, and then the nearest width wins. A tie goes to the earlier trial.
 - A speck is sized by area: `speck 1.5` rules out any patch, black or white, that's smaller than a dot 1.5 mm across. A thin neck or a sharp tip on a larger patch isn't a speck.
 - A miss isn't a failure. The pictures are written, the report says "missed", and the exit code is 0.
 - Ridges run on across the border between two zones, and a reading counts for the zone that it starts in. The report judges only widths, so a strip too narrow for spots can pass on the maze ridges that cross it.
+- Two sizes of spots blend where they touch, even across a seam, but not across bare surface or a maze. In bands that are narrower than the blend, all the sizes within reach are averaged.
 - A zone's width is the mean of the middle half of many caliper readings across its ridges, so single ridges vary around it. It's called a miss if it's more than 10% from the wish, plus twice any padding.
 - Each wish tries three recipes, and adjusts their spread for up to five rounds, until one is within 1%. Zones with the same wish share their trials, and the seed doesn't change them. Bare zones need no trials, and aren't in the report.
 - A maze grows a ridge along the outline, except at a seam, and around bare zones, like a frame. It's about a fifth narrower than the rest, so a thin strip of maze misses. Spots have no frame, and a part that's no more than about two spots across may grow none.

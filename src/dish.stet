@@ -23,6 +23,9 @@ pub const max_spread = 12.0
 // Roughly how many cells wide a ridge is when the spread is 1. Trials find the true figure.
 const nominal_width = 7.5
 
+// A spot is at least this many cells wide when the spread is 1, and up to 5% more.
+const spot_width = 8.9
+
 // A seed reaches this many ridge widths from its center.
 const seed_radius = 0.57
 
@@ -44,6 +47,14 @@ const trace_of_coral: F32 = 1e-9
 const cells_per_band = 16_384
 
 pub fn Chemistry.nominal_width(self) -> F64 { nominal_width * @spread.sqrt() }
+
+// In cells. This is nearer than the nominal width, which is a maze's.
+pub fn Chemistry.width(self) -> F64 {
+  match @pattern {
+    :maze => @nominal_width()
+    :spots => spot_width * @spread.sqrt()
+  }
+}
 
 pub fn spread_for_width(cells: F64) -> F64 { (cells / nominal_width).powi(2) }
 

@@ -288,12 +288,12 @@ test "a hidden zone isn't padded, and doesn't limit the padding" with scenarios 
 test "a padded zone's miss goes by its padded width" with scenarios {
   set_time_limit(120s)
   with_tool(() => {
-    text = "outline rectangle 0,0 60,60\nridge 2\npad 0.2\nspots everywhere\nspots circle 30,30 9 ridge 4\n"
+    text = "outline rectangle 0,0 60,60\nridge 2\npad 0.2\nspots everywhere\nmaze circle 30,30 4 ridge 4\n"
     stdout = """
-      line 4, spots: asked for 2.00 mm, padded to 2.40 mm, measured 2.35 mm
+      line 4, spots: asked for 2.00 mm, padded to 2.40 mm, measured 2.33 mm
         used trial 6 of 6: feed 0.034, kill 0.0635, spread 0.444 grew 1.98 mm spots
-      line 5, spots: asked for 4.00 mm, padded to 4.40 mm, measured 3.08 mm, missed: 1.32 mm too narrow
-        used trial 7 of 9: feed 0.028, kill 0.061, spread 1.726 grew 4.03 mm spots
+      line 5, maze: asked for 4.00 mm, padded to 4.40 mm, measured 6.05 mm, missed: 1.65 mm too wide
+        used trial 3 of 3: feed 0.042, kill 0.0615, spread 2.565 grew 4.01 mm maze
       stencil: 64.00 mm by 64.00 mm, or 640 by 640 pixels
         cleaned away 0 specks under 1.00 mm
 

@@ -1,4 +1,5 @@
 // Takes a design through its trials and its growing, to a stencil that has been measured.
+import ./blend
 import ./design { Design }
 import ./develop
 import ./dish { Chemistry }
@@ -26,16 +27,20 @@ pub fn make(design: Design, sheet: Sheet, seed: Int) -> Piece {
       and identical(zone.choice, trials.choose(wish, sheet.cell))
   }
 
-  // The stencil is the one that grows from the trial that each zone names. Padding starts from
-  // that stencil, and only adds to it. Less than a pixel adds nothing.
+  // The stencil is the one that grows from the trial that each zone names, once sizes of spots are
+  // blended. Padding starts from that stencil, and only adds to it. Less than a pixel adds nothing.
   claim if succeeds {
     named = result.zones.map(zone => zone.choice.trials[zone.choice.chosen].chemistry)
     (width, height) = (sheet.places.width, sheet.places.height)
     scale = F64(sheet.pixel) / F64(sheet.cell)
     ridges = match sheet.joined {
-      none => develop.ridges(dish.grow(sheet.plan, named, seed), width, height, scale)
+      none => {
+        blended = blend.across_borders(sheet.plan, [], named)
+        develop.ridges(dish.grow(blended.plan, blended.chemistries, seed), width, height, scale)
+      }
       some(joined) => {
-        coral = dish.grow(joined.wrap.plan, named, seed, joined.wrap)
+        blended = blend.across_borders(joined.wrap.plan, joined.wrap.stitches, named)
+        coral = dish.grow(blended.plan, blended.chemistries, seed, joined.wrap)
         develop.joined_ridges(coral, joined.wrap.seams, width, height, scale)
       }
     }
@@ -90,9 +95,13 @@ pub fn make(design: Design, sheet: Sheet, seed: Int) -> Piece {
 fn grow_ridges(sheet: Sheet, chemistries: [Chemistry], seed: Int) -> Grid<Bool> {
   (width, height) = (sheet.places.width, sheet.places.height)
   scale = F64(sheet.pixel) / F64(sheet.cell)
-  joined = sheet.joined
-    else return develop.ridges(dish.grow(sheet.plan, chemistries, seed), width, height, scale)
-  coral = dish.grow(joined.wrap.plan, chemistries, seed, joined.wrap)
+  joined = sheet.joined else {
+    blended = blend.across_borders(sheet.plan, [], chemistries)
+    return develop.ridges(dish.grow(blended.plan, blended.chemistries, seed), width, height, scale)
+  }
+
+  blended = blend.across_borders(joined.wrap.plan, joined.wrap.stitches, chemistries)
+  coral = dish.grow(blended.plan, blended.chemistries, seed, joined.wrap)
   develop.joined_ridges(coral, joined.wrap.seams, width, height, scale)
 }
 

@@ -1,0 +1,120 @@
+// Eases one size of spots into the next. Where their settings meet in a step, one side feeds the
+// other, and the spots along the border run together into a ridge.
+import ./dish { Chemistry, Plan }
+import ./distances
+import ./wrap { Stitch }
+
+// The zones' chemistries come first, and then one for each cell that's blended.
+pub data Blend { plan: Plan, chemistries: List<Chemistry> }
+
+// A size has a say in the cells that are less than this many of the larger spots from it.
+const reach_in_spots = 2.0
+
+// A path this short crosses two seams at most, and has few bends.
+const rounds = 3
+
+// A joined piece gives its `fringe`.
+pub fn across_borders(plan: Plan, fringe: [Stitch], chemistries: [Chemistry]) -> Blend {
+  // A cell keeps its zone's chemistry, unless it grows spots and is near spots of another size.
+  claim result.plan.cells.size == plan.cells.size
+  claim every number, own in chemistries {
+    result.chemistries.get(number) is some(kept) and identical(kept, own)
+  }
+
+  claim every cell, zone in plan.cells {
+    result.plan.cells[cell] == zone or any other in sizes_of_spots(chemistries) {
+      zone is some(number)
+        and has_a_say(
+          other,
+          chemistries[number],
+          distances_to(other, plan, fringe, chemistries)[cell],
+        )
+    }
+  }
+
+  var blend = Blend { plan, chemistries }
+  sizes = sizes_of_spots(chemistries)
+  if sizes.size < 2 { return blend }
+
+  var mixes = List<Mix?>.filled(plan.cells.size, none)
+  for other in sizes {
+    for cell, distance in distances_to(other, plan, fringe, chemistries) {
+      own = chemistries[plan.cells[cell] else continue]
+      if has_a_say(other, own, distance) {
+        // Between two sizes, this makes the other's share fall in a straight line from a half to 0.
+        weight = (reach(own, other) - distance) / (reach(own, other) + distance)
+        mixes[cell] = (mixes[cell] else Mix.of(own)).plus(other, weight)
+      }
+    }
+  }
+
+  for cell, mix in mixes {
+    if mix is some(found) {
+      blend.plan.cells[cell] = u32(blend.chemistries.size)
+      blend.chemistries.push(found.mean())
+    }
+  }
+
+  blend
+}
+
+// They're in an order of their own, so that no sum's rounding depends on how the zones are listed.
+pub fn sizes_of_spots(chemistries: [Chemistry]) -> List<Chemistry> {
+  var sizes =
+    chemistries.filter(each => each.pattern is :spots).sorted_by(each => (each.spread, each.feed))
+  sizes.dedup()
+  sizes
+}
+
+// How far each cell is from one size of spots, by a path that keeps to spots. So a bare line or a
+// maze keeps two sizes apart.
+fn distances_to(
+  size: Chemistry,
+  plan: Plan,
+  fringe: [Stitch],
+  chemistries: [Chemistry],
+) -> List<F64> {
+  distances.spread_out(
+    plan,
+    fringe,
+    rounds,
+    cell => if plan.cells[cell] is some(zone) and chemistries[zone] == size {
+      0.0
+    } else {
+      F64.infinity()
+    },
+    zone => chemistries[zone].pattern is :spots,
+  )
+}
+
+fn has_a_say(other: Chemistry, own: Chemistry, distance: F64) -> Bool {
+  own.pattern is :spots and other != own and distance < reach(own, other)
+}
+
+fn reach(a: Chemistry, b: Chemistry) -> F64 { reach_in_spots * max(a.width(), b.width()) }
+
+// Weighted totals of settings. A spread counts by its square root, as a spot's width does.
+data Mix { own: Chemistry, weight: F64, feed: F64, kill: F64, root: F64 }
+
+fn Mix.of(own: Chemistry) -> Mix {
+  Mix { own, weight: 1.0, feed: own.feed, kill: own.kill, root: own.spread.sqrt() }
+}
+
+fn Mix.plus(self, other: Chemistry, weight: F64) -> Mix {
+  Mix {
+    own: @own,
+    weight: @weight + weight,
+    feed: @feed + weight * other.feed,
+    kill: @kill + weight * other.kill,
+    root: @root + weight * other.spread.sqrt(),
+  }
+}
+
+fn Mix.mean(self) -> Chemistry {
+  Chemistry {
+    ..@own,
+    feed: @feed / @weight,
+    kill: @kill / @weight,
+    spread: (@root / @weight).powi(2),
+  }
+}
