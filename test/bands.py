@@ -53,3 +53,14 @@ assert abs(plate.measured(2) / 4 - 1) < 0.05 and abs(plate.measured(3) / 2 - 1) 
 FADING = "".join(f"spots circle 0,0 {32 - 4 * ring} ridge {5 - ring / 4}\n" for ring in range(8))
 for seed in "123":
     check_filled(32, FADING, 3.25, seed, bald=15, longest=20)
+
+
+def rings(step, wishes):
+    return "".join(f"{pattern} circle 0,0 {32 - step * ring} ridge {width}\n" for ring, (pattern, width) in enumerate(wishes))
+
+
+# Rings of maze and spots in turn. The seeds in the middle of the last two starve.
+for seed in "12":
+    check_filled(32, rings(2, [("maze", 4), ("spots", 4)] * 8), 4, seed, bald=12)
+check_filled(32, rings(5, [("maze", 4), ("spots", 3.5)] * 3 + [("maze", 4)]), 3.5, "378", bald=12)
+check_filled(32, rings(4, [("maze", 6), ("spots", 4)] * 4), 4, "338", bald=18)
