@@ -1,3 +1,5 @@
+import ./coverage
+
 const maze = Chemistry { pattern: :maze, feed: 0.037, kill: 0.06, spread: 0.7, wall_food: 1.0 }
 
 // A square with a wall around it, and another down its middle.
@@ -171,4 +173,23 @@ test "bands get no more seeds than a whole zone, whatever their sizes of spots" 
   sown =
     List.filled_by(90 * 90, cell => amounts[coral_index(cell, plan)]).count(coral => coral > 0.0)
   expect 90 * 90 / 20 < sown < 90 * 90 / 5
+}
+
+// In tenths of a cell. The maze's ridges and the spots are both about six cells wide.
+type PatchRadius = Int where 80 <= it <= 150
+
+test "a patch of spots isn't left bald, though the maze around it starves its seeds" (
+  radius: PatchRadius,
+  seed: Int,
+) {
+  set_time_limit(120s)
+  plan: Plan = Grid.filled_by(61, 61, (x, y) => {
+    from_middle = F64(x - 30).hypot(F64(y - 30))
+    if from_middle < 29.0 { u32(Int(from_middle < F64(radius) / 10.0)) } else { none }
+  })
+
+  hungry = Chemistry { ..maze, feed: 0.033, kill: 0.058, spread: 0.64 }
+  coral = grow(plan, [hungry, Chemistry { ..spots, feed: 0.031, kill: 0.0625 }], seed)
+  taken = Grid.filled_by(61, 61, (x, y) => plan.at(x, y) is none or coral.at(x, y) > 0.19)
+  expect not coverage.has_clear_circle(taken, 10)
 }

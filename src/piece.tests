@@ -183,3 +183,30 @@ test "spots of any sizes fill their bands, with no ridge along a border" (
   set_time_limit(120s)
   expect_only_spots(bands, band, finest, others, seed)
 }
+
+type Wishes = List<(gauge.Pattern, Tenths, Recipe)> where 1 <= it.size <= 3
+
+fn expect_no_bald_patch(
+  bands: Bands,
+  band: BandTenths,
+  finest: (gauge.Pattern, Recipe),
+  others: Wishes,
+  seed: Int,
+) {
+  drawn = [(finest.0, 40, finest.1)] + others
+  wishes = drawn.map(((pattern, tenths, recipe)) => (Look { pattern, width: 100 * tenths }, recipe))
+  (_, taken) = grow_bands(bands, band, wishes, seed)
+  widest = (drawn.map(wish => wish.1).max() else 0) / 2
+  expect not coverage.has_clear_circle(taken, 7 * widest / 4)
+}
+
+test "bands fill the piece, whatever their wishes" (
+  bands: Bands,
+  band: BandTenths,
+  finest: (gauge.Pattern, Recipe),
+  others: Wishes,
+  seed: Int,
+) {
+  set_time_limit(120s)
+  expect_no_bald_patch(bands, band, finest, others, seed)
+}
