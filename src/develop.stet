@@ -4,7 +4,7 @@ import ./grid { Grid }
 import ./seams { Position, Seams }
 
 // Coral that's thicker than this is a ridge.
-const ridge_level = 0.19
+pub const ridge_level = 0.19
 
 // How many cells from a seam its two sides start to fade into each other.
 const fade_depth = 2.0

@@ -1,6 +1,8 @@
 // Two chemicals that spread and react in a dish, by the Gray-Scott model. Food is fed in
 // everywhere, and coral eats it to make more coral. Ridges form where the coral is thick.
 import random
+import ./develop
+import ./flaws
 import ./gauge { Pattern }
 import ./grid { Grid }
 import ./rooms
@@ -26,8 +28,9 @@ const nominal_width = 7.5
 // A spot is at least this many cells wide when the spread is 1, and up to 5% more.
 const spot_width = 8.9
 
-// A seed reaches this many ridge widths from its center.
+// A seed reaches this many ridge widths from its center, and the next is at least this many away.
 const seed_radius = 0.57
+const seed_spacing = 2.5
 
 // By this time the seeds have met, and the pattern has nearly stopped moving.
 const growing_time = 4000.0
@@ -84,17 +87,43 @@ pub fn grow(plan: Plan, chemistries: [Chemistry], seed: Int, wrap: Wrap? = none)
   var amounts = sow(plan, chemistries, seed, wrap)
   advance(edit amounts, rates, plan, wrap, step_time, growing_time)
 
+  regrow(edit amounts, rates, plan, wrap, step_time, (edit resown) => {
+    resow(plan, wrap, chemistries, edit resown)
+  })
+
+  // Only different wishes spoil each other's patterns.
+  if chemistries.any(each => each != chemistries[0])
+      and has_flaws(plan, wrap, chemistries, amounts) {
+    regrow(edit amounts, rates, plan, wrap, step_time, (edit resown) => {
+      resow(plan, wrap, chemistries, edit resown) + mend(plan, wrap, chemistries, edit resown)
+    })
+  }
+
+  coral_in(amounts, plan)
+}
+
+fn coral_in(amounts: [F32], plan: Plan) -> Grid<F32> {
+  Grid.filled_by(plan.width, plan.height, (x, y) => amounts[coral_index(y * plan.width + x, plan)])
+}
+
+// Grows on for as long as `replant` finds something to do. It returns the cells where it did.
+fn regrow(
+  edit amounts: List<F32>,
+  rates: Rates,
+  plan: Plan,
+  wrap: Wrap?,
+  step_time: F64,
+  replant: fn(edit List<F32>) -> List<Size>,
+) {
   var last_seeds = List<Size>()
   for _ in 0..max_resowings {
     var resown = copy amounts
-    seeds = resow(plan, wrap, chemistries, edit resown)
-    if seeds == last_seeds { break }  // Any rooms that are left are too small for coral to live in.
+    seeds = replant(edit resown)
+    if seeds == last_seeds { break }  // Coral can't live in any places that are left.
 
     (amounts, last_seeds) = (resown, seeds)
     advance(edit amounts, rates, plan, wrap, step_time, regrowing_time)
   }
-
-  Grid.filled_by(plan.width, plan.height, (x, y) => amounts[coral_index(y * plan.width + x, plan)])
 }
 
 fn advance(
@@ -200,7 +229,7 @@ fn sow(plan: Plan, chemistries: [Chemistry], seed: Int, wrap: Wrap? = none) -> L
 
     // If each zone had seeds of its own, narrow bands would get so many that they'd all starve.
     width = chemistry.nominal_width()
-    each_near(plan, wrap, center, 2.5 * width, i => {
+    each_near(plan, wrap, center, seed_spacing * width, i => {
       if plan.cells[i] is some(other) and chemistries[other].pattern == chemistry.pattern {
         is_near_a_seed[i] = true
       }
@@ -234,19 +263,46 @@ fn resow(plan: Plan, wrap: Wrap?, chemistries: [Chemistry], edit amounts: [F32])
     // These seeds are smaller than the first ones, which can eat a small room bare and then starve.
     for middle in middles {
       width = widths[plan.cells[middle] else panic("a room has no walls in it")]
-      each_near(plan, wrap, middle, seed_radius * width, cell => {
-        if plan.cells[cell] is not none { amounts[food_index(cell, plan)] = 0.5 }
-      })
-
-      each_near(plan, wrap, middle, 0.7 * seed_radius * width, cell => {
-        if plan.cells[cell] is not none { amounts[coral_index(cell, plan)] = 0.3 }
-      })
+      plant(plan, wrap, middle, seed_radius * width, edit amounts)
     }
 
     seeds.extend(middles)
   }
 
   seeds
+}
+
+fn has_flaws(plan: Plan, wrap: Wrap?, chemistries: [Chemistry], amounts: [F32]) -> Bool {
+  var mended = copy amounts
+  not mend(plan, wrap, chemistries, edit mended).is_empty()
+}
+
+// Sows each bald patch. Returns the seeds' centers.
+fn mend(plan: Plan, wrap: Wrap?, chemistries: [Chemistry], edit amounts: [F32]) -> List<Size> {
+  fringe = if wrap is some(joined) { joined.stitches[..] } else { [] }
+  ridges = coral_in(amounts, plan).map(coral => coral > develop.ridge_level)
+  var seeds = List<Size>(), is_near_a_seed = List.filled(plan.cells.size, false)
+  for center in flaws.bald_cells(plan, fringe, chemistries, ridges) {
+    if is_near_a_seed[center] { continue }
+
+    // There's room for a large seed, and a small one can fade away before it takes.
+    width = chemistries[plan.cells[center] else panic("a wall isn't bald")].nominal_width()
+    plant(plan, wrap, center, 1.5 * seed_radius * width, edit amounts)
+    seeds.push(center)
+    each_near(plan, wrap, center, seed_spacing * width, cell => { is_near_a_seed[cell] = true })
+  }
+
+  seeds
+}
+
+fn plant(plan: Plan, wrap: Wrap?, center: Size, radius: F64, edit amounts: [F32]) {
+  each_near(plan, wrap, center, radius, cell => {
+    if plan.cells[cell] is not none { amounts[food_index(cell, plan)] = 0.5 }
+  })
+
+  each_near(plan, wrap, center, 0.7 * radius, cell => {
+    if plan.cells[cell] is not none { amounts[coral_index(cell, plan)] = 0.3 }
+  })
 }
 
 fn each_near(plan: Plan, wrap: Wrap?, center: Size, radius: F64, visit: fn(Size)) {

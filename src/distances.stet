@@ -4,7 +4,8 @@ import ./wrap { Stitch }
 
 // Returns the length of the shortest path to each cell. `start` gives what a path has already come
 // if it starts at a cell, which is infinite if none does. A path only steps onto cells of the zones
-// that are open. Each round takes it over one more seam, or around one more bend.
+// that are open. Each round takes it over one more seam, or around one more bend. The outermost
+// cells must be walls.
 pub fn spread_out(
   plan: Plan,
   fringe: [Stitch],
@@ -26,17 +27,10 @@ pub fn spread_out(
   distances
 }
 
-// How far each cell is from the nearest wall. The outermost cells must be walls.
-pub fn to_walls(plan: Plan, fringe: [Stitch]) -> List<F64> {
+// The same where paths also start at every wall, so that none has to bend around one.
+pub fn to_nearest(plan: Plan, fringe: [Stitch], start: fn(Size) -> F64) -> List<F64> {
   // There are two seams at a tile's corner.
-  rounds = if fringe.is_empty() { 1 } else { 3 }
-  spread_out(
-    plan,
-    fringe,
-    rounds,
-    cell => if plan.cells[cell] is none { 0.0 } else { F64.infinity() },
-    _ => true,
-  )
+  spread_out(plan, fringe, if fringe.is_empty() { 1 } else { 3 }, start, _ => true)
 }
 
 // One pass finds the paths from above and the left, and a second those from below and the right.

@@ -15,7 +15,10 @@ pub fn empty_middles(
   clearances: [F64],
   has_coral: fn(Size) -> Bool,
 ) -> List<Size> {
-  to_walls = distances.to_walls(plan, fringe)
+  to_walls = distances.to_nearest(plan, fringe, cell => {
+    if plan.cells[cell] is none { 0.0 } else { F64.infinity() }
+  })
+
   floor = Grid.filled_by(plan.width, plan.height, (x, y) => {
     plan.at(x, y) is some(zone) and to_walls[y * plan.width + x] > clearances[zone]
   })
