@@ -51,8 +51,8 @@ assert abs(plate.measured(2) / 4 - 1) < 0.05 and abs(plate.measured(3) / 2 - 1) 
 
 # A coaster whose spots get finer toward the middle.
 FADING = "".join(f"spots circle 0,0 {32 - 4 * ring} ridge {5 - ring / 4}\n" for ring in range(8))
-for seed in "123":
-    check_filled(32, FADING, 3.25, seed, bald=15, longest=20)
+for seed in "1", "2", "28":
+    check_filled(32, FADING, 3.25, seed, bald=15, longest=15)
 
 
 def rings(step, wishes):
@@ -64,3 +64,7 @@ for seed in "12":
     check_filled(32, rings(2, [("maze", 4), ("spots", 4)] * 8), 4, seed, bald=12)
 check_filled(32, rings(5, [("maze", 4), ("spots", 3.5)] * 3 + [("maze", 4)]), 3.5, "378", bald=12)
 check_filled(32, rings(4, [("maze", 6), ("spots", 4)] * 4), 4, "338", bald=18)
+
+# Two sizes that are nearly the same, in uneven bands.
+UNEVEN = [3, 3.5, 3.5, 3.5, 3.5, 3.5, 3.5, 3, 3, 3.5, 3, 3, 3.5, 3, 3.5, 3.5]
+check_filled(32, rings(2, [("spots", width) for width in UNEVEN]), 3, "39", bald=10.5, longest=10.5)
