@@ -59,7 +59,7 @@ pub fn across_borders(plan: Plan, fringe: [Stitch], chemistries: [Chemistry]) ->
 }
 
 // They're in an order of their own, so that no sum's rounding depends on how the zones are listed.
-pub fn sizes_of_spots(chemistries: [Chemistry]) -> List<Chemistry> {
+fn sizes_of_spots(chemistries: [Chemistry]) -> List<Chemistry> {
   var sizes =
     chemistries.filter(each => each.pattern is :spots).sorted_by(each => (each.spread, each.feed))
   sizes.dedup()

@@ -277,7 +277,7 @@ fn has_flaws(plan: Plan, wrap: Wrap?, chemistries: [Chemistry], amounts: [F32]) 
   not mend(plan, wrap, chemistries, edit mended).is_empty()
 }
 
-// Sows each bald patch. Returns the seeds' centers.
+// Sows each bald patch, and cuts each worm back to a spot. Returns the centers of both.
 fn mend(plan: Plan, wrap: Wrap?, chemistries: [Chemistry], edit amounts: [F32]) -> List<Size> {
   fringe = if wrap is some(joined) { joined.stitches[..] } else { [] }
   ridges = coral_in(amounts, plan).map(coral => coral > develop.ridge_level)
@@ -286,13 +286,45 @@ fn mend(plan: Plan, wrap: Wrap?, chemistries: [Chemistry], edit amounts: [F32]) 
     if is_near_a_seed[center] { continue }
 
     // There's room for a large seed, and a small one can fade away before it takes.
-    width = chemistries[plan.cells[center] else panic("a wall isn't bald")].nominal_width()
+    width = chemistry_at(plan, chemistries, center).nominal_width()
     plant(plan, wrap, center, 1.5 * seed_radius * width, edit amounts)
     seeds.push(center)
     each_near(plan, wrap, center, seed_spacing * width, cell => { is_near_a_seed[cell] = true })
   }
 
+  for worm in flaws.worms(plan, fringe, chemistries, ridges) {
+    seeds.push(cut_back(plan, wrap, chemistries, worm, edit amounts))
+  }
+
   seeds
+}
+
+// Keeps only the worm's thickest part, and returns the center of that.
+fn cut_back(
+  plan: Plan,
+  wrap: Wrap?,
+  chemistries: [Chemistry],
+  worm: [Size],
+  edit amounts: [F32],
+) -> Size {
+  head = worm.max_by(cell => amounts[coral_index(cell, plan)]) else panic("a worm has a cell")
+  var kept = Set<Size>()
+  each_near(plan, wrap, head, 0.7 * chemistry_at(plan, chemistries, head).width(), cell => {
+    _ = kept.add(cell)
+  })
+
+  // The thin coral along its sides goes too, or it would grow back.
+  for center in worm {
+    each_near(plan, wrap, center, 0.3 * chemistry_at(plan, chemistries, center).width(), cell => {
+      if not kept.has(cell) { amounts[coral_index(cell, plan)] = 0.0 }
+    })
+  }
+
+  head
+}
+
+fn chemistry_at(plan: Plan, chemistries: [Chemistry], cell: Size) -> Chemistry {
+  chemistries[plan.cells[cell] else panic("nothing grows on a wall")]
 }
 
 fn plant(plan: Plan, wrap: Wrap?, center: Size, radius: F64, edit amounts: [F32]) {

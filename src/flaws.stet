@@ -1,12 +1,18 @@
 // Finds where zones that grew together have spoiled each other's patterns.
+import math { pi }
 import ./dish { Chemistry, Plan }
 import ./distances
 import ./grid { Grid }
+import ./patches
+import ./rooms
 import ./wrap { Stitch }
 
 // A cell is bald if it's this many ridge widths from any ridge or wall. A pattern that has filled
 // its space leaves little more than one.
 const bald_radius = 1.55
+
+// A worm has the area of this many spots, and is about three long. A dividing spot seldom has two.
+const least_worm = 2.2
 
 // Returns the bald cells, barest first. A wide ridge has a wide groove, even in a finer zone, so
 // the width is the greater of the cell's and the ridge's.
@@ -39,4 +45,33 @@ fn distances_past(
   distances.to_nearest(plan, fringe, cell => {
     if plan.cells[cell] is none or ridges.cells[cell] { -reach(cell) } else { F64.infinity() }
   })
+}
+
+// Returns the cells of each ridge that lies wholly among spots, and is too large to be one. It
+// finds none unless there are two sizes of spots.
+pub fn worms(
+  plan: Plan,
+  fringe: [Stitch],
+  chemistries: [Chemistry],
+  ridges: Grid<Bool>,
+) -> List<List<Size>> {
+  var worms = List<List<Size>>()
+  first = chemistries.first_where(each => each.pattern is :spots) else return worms
+  if chemistries.all(each => each.pattern is :maze or each == first) { return worms }
+
+  is_fringe = Set.of(fringe.map(stitch => stitch.cell))
+  patches.each_patch(ridges, rooms.to_twins(plan, fringe), patch => {
+    if not ridges.cells[patch[0]] { return }
+
+    var spots = 0.0
+    for cell in patch {
+      own = chemistries[plan.cells[cell] else panic("no coral is on a wall")]
+      if own.pattern is :maze { return }
+      if not is_fringe.has(cell) { spots += 1.0 / (pi / 4.0 * own.width().powi(2)) }
+    }
+
+    if spots > least_worm { worms.push(patch) }
+  })
+
+  worms
 }

@@ -33,7 +33,8 @@ pub fn empty_middles(
   middles
 }
 
-fn to_twins(plan: Plan, fringe: [Stitch]) -> Bridges? {
+// Lets a patch of cells carry on across a seam.
+pub fn to_twins(plan: Plan, fringe: [Stitch]) -> Bridges? {
   if fringe.is_empty() { return none }
 
   var bridges = Bridges { is_gap: List.filled(plan.cells.size, false) }
