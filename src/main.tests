@@ -319,3 +319,25 @@ test "`pad 0` changes no picture, and nothing in the report" with scenarios {
     expect pictures.names.map(name => read_file_bytes("out/{name}")) == padded
   })
 }
+
+test "a large zone whose grooves have all closed is called solid ridge" with scenarios {
+  set_time_limit(120s)
+  with_tool(() => {
+    text = "outline rectangle 0,0 70,70\nridge 3\npad 1.5\nspeck 6\nmaze everywhere\nmaze circle 35,35 20\n"
+      + "maze rectangle 6,6 11.5,11.5\nmaze rectangle 57,57 63.5,63.5\n"
+    stdout = """
+      line 5, maze: asked for 3.00 mm, padded to 6.00 mm, measured 69.75 mm, missed: 63.75 mm too wide
+        used trial 3 of 3: feed 0.042, kill 0.0615, spread 0.640 grew 2.98 mm maze
+      line 6, maze: asked for 3.00 mm, padded to 6.00 mm, missed: it's solid ridge, with no grooves
+        used trial 3 of 3: feed 0.042, kill 0.0615, spread 0.640 grew 2.98 mm maze
+      line 7, maze: asked for 3.00 mm, padded to 6.00 mm, missed: it's too small to measure
+        used trial 3 of 3: feed 0.042, kill 0.0615, spread 0.640 grew 2.98 mm maze
+      line 8, maze: asked for 3.00 mm, padded to 6.00 mm, missed: it's solid ridge, with no grooves
+        used trial 3 of 3: feed 0.042, kill 0.0615, spread 0.640 grew 2.98 mm maze
+      stencil: 76.05 mm by 76.05 mm, or 507 by 507 pixels
+        cleaned away 123 specks under 6.00 mm
+
+      """
+    expect run_design(text) == CommandResult { exit_code: 0, stdout }
+  })
+}
