@@ -99,3 +99,34 @@ test "a padded zone gives its wish plus twice the amount, and a miss goes by tha
       == "line 4, maze: asked for 3.00 mm, padded to 3.60 mm, {rest}"
   }
 }
+
+test "a zone is called solid just if it's all black, and larger than a square of its padded wish" {
+  set_time_limit(120s)
+
+  // A pixel is 0.2 mm. The strips are 20 pixels high, and the usual speck leaves some grooves open.
+  (pad, speck) = each((0, 2), (2, 2), (2, 20))
+  var text = "outline rectangle 0,0 60,30\nridge 4\npad {pad}\nspeck {speck}\nmaze everywhere\n"
+  for i, pixels in [1, 20, 21, 60, 79, 80, 81, 90] {
+    (left, top) = (F64(8 + i / 4 * 20), 7 + i % 4 * 4)
+    text.add("maze rectangle {left},{top} {left + 0.2 * F64(pixels)},{top + 4}\n")
+  }
+
+  wanted = design.parse(text)
+  laid_out = sheet.lay_out(wanted)
+  made = piece.make(wanted, laid_out, 1)
+  var colors = List.filled(made.zones.size, List<Bool>())
+  for at, place in laid_out.places.cells {
+    if place is :zone(number) { colors[number].push(made.stencil.ridges.cells[at]) }
+  }
+
+  side = (4 + 2 * pad) * 5
+  is_solid = colors.map(own => not own.has(false) and own.size > side * side)
+  for number, grown in made.zones {
+    is_called_solid = outcome(grown, side * 200) == "missed: it's solid ridge, with no grooves"
+    expect is_called_solid == (grown.measured is none and is_solid[number])
+  }
+
+  if speck == 20 {
+    expect is_solid[1..] == [false, false, false, false, false, false, true, true]
+  }
+}
