@@ -32,7 +32,7 @@ None.
 - A maze grows a ridge along the outline, except at a seam, and around bare zones, like a frame. It's about a fifth narrower than the rest, so a thin strip of maze misses. Spots have no frame, and a part that's no more than about two spots across may grow none.
 - A part that's cut off by bare surface or by the outline grows too. If it ends up empty, it gets a new seed in its middle, and the whole piece grows a quarter longer, up to eight times.
 - In a design with more than one wish, a bald circle that's over about three ridges across is sown again in the same way. That goes by the wider of the zone that it's in and the ridges around it. With more than one size of spots, a spot that has stretched to about three times its width is cut back too, unless it touches a maze zone.
-- Readings start on a ridge's edge, so a zone can have black pixels and no reading, as when it lies wholly on one ridge, or padding has closed all of its grooves. It's reported as "too small to measure". One with no black pixel is told that "no ridges are left to measure", even if it isn't hidden but is too thin to have a pixel.
+- Readings start on a ridge's edge, so a zone can have black pixels and no reading, as when it lies wholly on one ridge, or padding has closed all of its grooves. It's reported as "solid ridge, with no grooves" if all its pixels are black, and cover more than a square whose side is its wish plus twice any padding. Otherwise it's "too small to measure". One with no black pixel is told that "no ridges are left to measure", even if it isn't hidden but is too thin to have a pixel.
 - A hidden zone covers nothing, but its line must still be free of mistakes. If every zone is hidden, the outline is said to have no room when it's nowhere two and a half pixels thick, going by the widest ridge.
 - A few spots are caught as they divide, and aren't round.
 - The outline is never crossed, even by part of a pixel.

@@ -13,9 +13,16 @@ import ./trials { Choice, Look, Microns }
 
 pub data Piece { stencil: Stencil, zones: List<GrownZone> }
 
-// `has_ridges` is true if any of its pixels is black. `measured` is the width of its ridges on the
+// `has_ridges` is true if any of its pixels is black. `is_solid` is true if all are, and they cover
+// more than a square whose side is its padded wish. `measured` is the width of its ridges on the
 // stencil, or none if no reading starts in it.
-pub data GrownZone { line: Int, choice: Choice, has_ridges: Bool, measured: Microns? }
+pub data GrownZone {
+  line: Int,
+  choice: Choice,
+  has_ridges: Bool,
+  is_solid: Bool,
+  measured: Microns?,
+}
 
 pub fn make(design: Design, sheet: Sheet, seed: Int) -> Piece {
   // Each wish has one zone, in order, whose trials were grown for that wish at this sheet's scale.
@@ -69,7 +76,16 @@ pub fn make(design: Design, sheet: Sheet, seed: Int) -> Piece {
 
   // A zone is said to have ridges just if it has a black pixel.
   claim every number, zone in result.zones {
-    zone.has_ridges == has_ridge_in(result.stencil.ridges.cells, sheet.places.cells, number)
+    zone.has_ridges == has_color_in(true, result.stencil.ridges.cells, sheet.places.cells, number)
+  }
+
+  // It's called solid just if it has no white pixel, and is larger than a square of its padded
+  // wish.
+  claim every number, zone in result.zones {
+    side = zone.choice.wish.width + 2 * design.pad
+    zone.is_solid
+      == (not has_color_in(false, result.stencil.ridges.cells, sheet.places.cells, number)
+        and pixels_in(sheet.places.cells, number) * sheet.pixel * sheet.pixel > side * side)
   }
 
   wishes = design.wishes()
@@ -81,11 +97,15 @@ pub fn make(design: Design, sheet: Sheet, seed: Int) -> Piece {
   cut = pad(unpadded, design.pad, sheet)
 
   widths = gauge.widths(cut.ridges, places, wishes.size, sheet.joined?.seams)
-  has_ridges = zones_with_ridges(cut.ridges.cells, places.cells, wishes.size)
+  has_ridges = zones_with_color(true, cut.ridges.cells, places.cells, wishes.size)
+  has_grooves = zones_with_color(false, cut.ridges.cells, places.cells, wishes.size)
+  sizes = zone_sizes(places.cells, wishes.size)
   zones = List.filled_by(wishes.size, number => GrownZone {
     line: wishes[number].0,
     choice: choices[number],
     has_ridges: has_ridges[number],
+    is_solid: not has_grooves[number]
+      and exceeds_square(sizes[number], sheet.pixel, wishes[number].1.width + 2 * design.pad),
     measured: widths[number].map(pixels => trials.microns(pixels, F64(sheet.pixel))),
   })
 
@@ -128,21 +148,46 @@ fn choose_each(wishes: [(Int, Look)], cell: Microns) -> List<Choice> {
   choices
 }
 
-fn zones_with_ridges(ridges: [Bool], places: [Place], zones: Size) -> List<Bool> {
-  require ridges.size == places.size
-  claim result.size == zones
-  claim every number in 0..zones { result[number] == has_ridge_in(ridges, places, number) }
-
-  var has_ridges = List.filled(zones, false)
-  for at, place in places {
-    if ridges[at] and place is :zone(number) { has_ridges[number] = true }
-  }
-
-  has_ridges
+fn exceeds_square(pixels: Size, pixel: Microns, side: Int) -> Bool {
+  pixels * pixel * pixel > side * side
 }
 
-spec fn has_ridge_in(ridges: [Bool], places: [Place], number: Int) -> Bool {
-  any at, place in places {
-    ridges.get(at) == true and place is :zone(each) and each == number
+// Whether each zone has a pixel of one color, where true is black.
+fn zones_with_color(color: Bool, ridges: [Bool], places: [Place], zones: Size) -> List<Bool> {
+  require ridges.size == places.size
+  claim result.size == zones
+  claim every number in 0..zones {
+    result[number] == has_color_in(color, ridges, places, number)
   }
+
+  var has_color = List.filled(zones, false)
+  for at, place in places {
+    if ridges[at] == color and place is :zone(number) { has_color[number] = true }
+  }
+
+  has_color
+}
+
+spec fn has_color_in(color: Bool, ridges: [Bool], places: [Place], number: Int) -> Bool {
+  any at, place in places {
+    ridges.get(at) == color and place is :zone(each) and each == number
+  }
+}
+
+fn zone_sizes(places: [Place], zones: Size) -> List<Size> {
+  claim result.size == zones
+  claim every number in 0..zones { result[number] == pixels_in(places, number) }
+
+  var sizes = List<Size>.filled(zones, 0)
+  for at, place in places {
+    invariant every number in 0..zones { sizes[number] == pixels_in(places[..at], number) }
+
+    if place is :zone(number) { sizes[number] += 1 }
+  }
+
+  sizes
+}
+
+spec fn pixels_in(places: [Place], number: Int) -> Int {
+  places.count(place => place is :zone(each) and each == number)
 }

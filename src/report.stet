@@ -105,6 +105,7 @@ fn in_mm(size: F64) -> Text { "{size.to_fixed(2)} mm" }
 
 fn outcome(grown: GrownZone, wished: Microns) -> Text {
   measured = grown.measured else {
+    if grown.is_solid { return "missed: it's solid ridge, with no grooves" }
     if grown.has_ridges { return "missed: it's too small to measure" }
 
     return "missed: no ridges are left to measure"

@@ -10,7 +10,7 @@ fn grown_at(measured: Microns?) -> GrownZone {
     Trial { chemistry, grown: Look { pattern: :maze, width: 2950 } },
   ]
   choice = Choice.among(tried, Look { pattern: :maze, width: 3000 })
-  GrownZone { line: 4, choice, has_ridges: measured is not none, measured }
+  GrownZone { line: 4, choice, has_ridges: measured is not none, is_solid: false, measured }
 }
 
 test "a zone shows its measured width and the trial that it used, or else every trial" {
