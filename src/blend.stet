@@ -21,14 +21,13 @@ pub fn across_borders(plan: Plan, fringe: [Stitch], chemistries: [Chemistry]) ->
     result.chemistries.get(number) is some(kept) and identical(kept, own)
   }
 
-  claim every cell, zone in plan.cells {
-    result.plan.cells[cell] == zone or any other in sizes_of_spots(chemistries) {
-      zone is some(number)
-        and has_a_say(
-          other,
-          chemistries[number],
-          distances_to(other, plan, fringe, chemistries)[cell],
-        )
+  claim if every size in sizes_of_spots(chemistries) {
+    distances_to(size, plan, fringe, chemistries) returns _
+  } {
+    every cell, zone in plan.cells {
+      result.plan.cells[cell] == zone or any other in sizes_of_spots(chemistries) {
+        is_near(zone, chemistries, other, distances_to(other, plan, fringe, chemistries).get(cell))
+      }
     }
   }
 
@@ -38,17 +37,25 @@ pub fn across_borders(plan: Plan, fringe: [Stitch], chemistries: [Chemistry]) ->
 
   var mixes = List<Mix?>.filled(plan.cells.size, none)
   for other in sizes {
-    for cell, distance in distances_to(other, plan, fringe, chemistries) {
-      own = chemistries[plan.cells[cell] else continue]
-      if has_a_say(other, own, distance) {
-        // Between two sizes, this makes the other's share fall in a straight line from a half to 0.
-        weight = (reach(own, other) - distance) / (reach(own, other) + distance)
-        mixes[cell] = (mixes[cell] else Mix.of(own)).plus(other, weight)
+    invariant every cell, mix in mixes {
+      mix is none or any size in sizes {
+        is_near(
+          plan.cells[cell],
+          chemistries,
+          size,
+          distances_to(size, plan, fringe, chemistries).get(cell),
+        )
       }
     }
+
+    mix_in(edit mixes, other, distances_to(other, plan, fringe, chemistries), plan, chemistries)
   }
 
   for cell, mix in mixes {
+    invariant every each, zone in plan.cells {
+      blend.plan.cells[each] == zone or mixes[each] is not none
+    }
+
     if mix is some(found) {
       blend.plan.cells[cell] = u32(blend.chemistries.size)
       blend.chemistries.push(found.mean())
@@ -56,6 +63,41 @@ pub fn across_borders(plan: Plan, fringe: [Stitch], chemistries: [Chemistry]) ->
   }
 
   blend
+}
+
+// Gives one size its say in the cells of other sizes that are near it.
+fn mix_in(
+  edit mixes: [Mix?],
+  other: Chemistry,
+  distances: [F64],
+  plan: Plan,
+  chemistries: [Chemistry],
+) {
+  require other.pattern is :spots, mixes.size == plan.cells.size
+  claim every cell, was in old mixes {
+    identical(mixes[cell], was)
+      or is_near(plan.cells[cell], chemistries, other, distances.get(cell))
+  }
+
+  for cell, distance in distances {
+    own = chemistries[plan.cells[cell] else continue]
+    if own.pattern is :spots and other != own and distance < reach(own, other) {
+      // Between two sizes, this makes the other's share fall in a straight line from a half to 0.
+      weight = (reach(own, other) - distance) / (reach(own, other) + distance)
+      mixes[cell] = (mixes[cell] else Mix.of(own)).plus(other, weight)
+    }
+  }
+}
+
+// Whether a cell grows spots, and `other` is another size that's within two of the larger spots.
+spec fn is_near(zone: u32?, chemistries: [Chemistry], other: Chemistry, distance: F64?) -> Bool {
+  number = zone else return false
+  own = chemistries.get(number) else return false
+  own.pattern is :spots
+    and other.pattern is :spots
+    and other != own
+    and distance is some(cells)
+    and cells < 2.0 * max(own.width(), other.width())
 }
 
 // They're in an order of their own, so that no sum's rounding depends on how the zones are listed.
@@ -85,10 +127,6 @@ fn distances_to(
     },
     zone => chemistries[zone].pattern is :spots,
   )
-}
-
-fn has_a_say(other: Chemistry, own: Chemistry, distance: F64) -> Bool {
-  own.pattern is :spots and other != own and distance < reach(own, other)
 }
 
 fn reach(a: Chemistry, b: Chemistry) -> F64 { reach_in_spots * max(a.width(), b.width()) }
