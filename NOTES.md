@@ -36,7 +36,7 @@ None.
 - A hidden zone covers nothing, but its line must still be free of mistakes. If every zone is hidden, the outline is said to have no room when it's nowhere two and a half pixels thick, going by the widest ridge.
 - A few spots are caught as they divide, and aren't round.
 - The outline is never crossed, even by part of a pixel.
-- Ridges keep up to a pixel clear of whatever shows of a `bare` zone, even one with no width, or a gap between later zones. Unmarked surface is only kept to the nearest pixel. A bare line that's under a sixth of the narrowest ridge may just cut through ridges, and get no frame.
+- Ridges keep up to a pixel clear of whatever shows of a `bare` zone, even one with no width, or a gap between later zones. Unmarked surface is only kept to the nearest pixel. A bare line that's under half of the narrowest ridge may just cut through ridges, and get part of a frame or none.
 - Where zones share an edge, the pictures are as if the earlier one ran on under the later, whatever is below them. So where there's an arc or a curve, a gap between zones, or a sliver of bare surface beside a later zone, may count as covered if it's under 0.005 mm. Any other gap stays bare.
 - Zones with the same wish draw an arc or a straight edge that they share the length of as one, and a full turn as a `circle` does. Each keeps its own lines in the report.
 - An arc or a curve is drawn within 0.002 mm of the true one, whatever its size. Where a polygon or a curve crosses itself, a part that it goes around twice is outside it.

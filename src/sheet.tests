@@ -406,3 +406,31 @@ test "a zone's parts cover just the pixels and cells that it does" (
     == lines_in_square("{tile}spots {first}\nspots {second}").map(line => line > 3)
   expect is_same
 }
+
+type RidgeTenths = Int where 10 <= it <= 40
+
+// A wall cell offers one zone's food, so one that touched both zones could starve the maze's frame.
+test "a bare line of half a ridge gives each side a wall of its own, at any slant" (
+  ridge: RidgeTenths,
+  x: Micron,
+  degrees: figure.Angle,
+  is_diagonal: Bool,
+) {
+  set_time_limit(120s)
+  angle = F64(if is_diagonal { degrees / 90 * 90 + 45 } else { degrees }).to_radians()
+  (along, across) = (vec2(angle.cos(), angle.sin()), vec2(-angle.sin(), angle.cos()))
+  [line, beyond] = [0.0, F64(ridge) / 20.0].map(depth => {
+    corners = [(-20.0, depth), (20.0, depth), (20.0, 20.0), (-20.0, 20.0)].map(
+      ((a, b)) => along.scale(a) + across.scale(b + F64(x) / 1000.0)
+    )
+    "polygon {corners.map(corner => "{corner.x},{corner.y}").join(" ")}"
+  }) else panic("there are two")
+
+  zones = "maze everywhere\nbare {line}\nspots {beyond}"
+  plan = sheet_of("outline rectangle -6,-6 6,6\nridge {F64(ridge) / 10.0}\n{zones}").plan
+  for cell in 0..plan.cells.size {
+    var beside = Set<u32?>()
+    plan.each_near(cell, 1.5, near => { _ = beside.add(plan.cells[near]) })
+    expect not (beside.has(0) and beside.has(1))
+  }
+}
