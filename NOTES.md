@@ -1,7 +1,8 @@
 # Notes
 
 ## Open questions
-None.
+- Should one zone give the same pictures however its edge is drawn? Rule 15 holds for parts that follow the whole zone's own edges. But a `circle` that runs along a `fan` outline can differ from `everywhere` by a cell, and so can a polygon whose corners are listed the other way around. One cell is enough to change the pattern. One-zone designs have to keep their pictures, so these stay different, and parts can only match one of them.
+- Should a bald patch be left in a design of one maze and one spots zone? Such designs keep their pictures unless they have a fault. I count a bald circle over three ridges across as one, by rule 16, so it's sown again.
 
 ## Rules that must always hold
 1. Nothing grows outside my outline, or where I asked for bare surface, however thin it is, and that leaves no speck.
@@ -38,7 +39,7 @@ None.
 - The outline is never crossed, even by part of a pixel.
 - Ridges keep up to a pixel clear of whatever shows of a `bare` zone, even one with no width, or a gap between later zones. Unmarked surface is only kept to the nearest pixel. A bare line that's under half of the narrowest ridge may just cut through ridges, and get part of a frame or none.
 - Where zones share an edge, the pictures are as if the earlier one ran on under the later, whatever is below them. So where there's an arc or a curve, a gap between zones, or a sliver of bare surface beside a later zone, may count as covered if it's under 0.005 mm. Any other gap stays bare.
-- Zones with the same wish draw an arc or a straight edge that they share the length of as one, and a full turn as a `circle` does. Each keeps its own lines in the report.
+- Where an arc or a straight edge of one zone carries on as that of another with the same wish, it's drawn as one edge. A full turn of arcs is drawn as a `circle`.
 - An arc or a curve is drawn within 0.002 mm of the true one, whatever its size. Where a polygon or a curve crosses itself, a part that it goes around twice is outside it.
 - Pixels that only meet at a corner are separate patches. A black speck is erased and a white one is filled, but a white one that has bare or outside surface in it is widened instead.
 - If the stencil would be all white, the report is printed, nothing is saved, and the exit code is 1. Any older pictures stay.
