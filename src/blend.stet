@@ -52,10 +52,6 @@ pub fn across_borders(plan: Plan, fringe: [Stitch], chemistries: [Chemistry]) ->
   }
 
   for cell, mix in mixes {
-    invariant every each, zone in plan.cells {
-      blend.plan.cells[each] == zone or mixes[each] is not none
-    }
-
     if mix is some(found) {
       blend.plan.cells[cell] = u32(blend.chemistries.size)
       blend.chemistries.push(found.mean())

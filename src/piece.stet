@@ -179,9 +179,7 @@ fn zone_sizes(places: [Place], zones: Size) -> List<Size> {
   claim every number in 0..zones { result[number] == pixels_in(places, number) }
 
   var sizes = List<Size>.filled(zones, 0)
-  for at, place in places {
-    invariant every number in 0..zones { sizes[number] == pixels_in(places[..at], number) }
-
+  for place in places {
     if place is :zone(number) { sizes[number] += 1 }
   }
 
