@@ -1,7 +1,7 @@
 # Notes
 
 ## Open questions
-- Should one zone give the same pictures however its edge is drawn? Rule 15 holds for parts that follow the whole zone's own edges. But a `circle` that runs along a `fan` outline can differ from `everywhere` by a cell, and so can a polygon whose corners are listed the other way around. One cell is enough to change the pattern. One-zone designs have to keep their pictures, so these stay different, and parts can only match one of them.
+- Should one zone give the same pictures however its edge is drawn? Rule 15 holds for parts that follow the whole zone's own edges, and that all show, since by rule 8 a hidden part can't lengthen another's edge. But a `circle` that runs along a `fan` outline can differ from `everywhere` by a cell, and so can a polygon whose corners are listed the other way around. One cell is enough to change the pattern. One-zone designs have to keep their pictures, so these stay different, and parts can only match one of them.
 - Should a bald patch be left in a design of one maze and one spots zone? Such designs keep their pictures unless they have a fault. I count a bald circle over three ridges across as one, by rule 16, so it's sown again.
 
 ## Rules that must always hold

@@ -360,22 +360,26 @@ type Share = Int where 1 <= it <= 99
 // Each has an outer edge in the square from 0,0 to 20,20, and is cut `share` percent of the way
 // along.
 type Split =
-  | circle_into_fans(radius: ArcRadius, from: figure.Angle)
+  | circle_into_fans(radius: ArcRadius, sweep: figure.Sweep)
   | fan_by_angle(radius: ArcRadius, is_hollow: Bool)
   | fan_by_radius
   | triangle(overhang: Tenths)
 
+// The angle of a cut through an arc whose top is at 10,10. Both parts show, since a hidden one
+// mustn't change how the other is drawn.
+fn cut_in_square(radius: ArcRadius, share: Share) -> F64 { 10.0 * F64(share - 50) / F64(radius) }
+
 // Returns the whole shape, and its two parts.
 fn Split.shapes(self, share: Share) -> [Text; 3] {
   match self {
-    :circle_into_fans(radius, from) => {
-      (center, start) = ("10,{10 + radius}", F64(from.floor_mod(360)) + 0.3)
-      (fan, cut) = ("fan {center} 0 {radius}", start + 3.6 * F64(share))
-      ["circle {center} {radius}", "{fan} {start} {cut}", "{fan} {cut - 360.0} {start}"]
+    :circle_into_fans(radius, sweep) => {
+      (center, cut) = ("10,{10 + radius}", cut_in_square(radius, share))
+      (fan, other) = ("fan {center} 0 {radius}", cut + 90.3 + F64(sweep) / 2.0)
+      ["circle {center} {radius}", "{fan} {cut} {other}", "{fan} {other - 360.0} {cut}"]
     }
     :fan_by_angle(radius, is_hollow) => {
       radii = if is_hollow { "{radius} {radius + 30}" } else { "{radius - 10} {radius}" }
-      (fan, cut) = ("fan 10,{10 + radius} {radii}", F64(share - 50) / 10.0)
+      (fan, cut) = ("fan 10,{10 + radius} {radii}", cut_in_square(radius, share))
       ["{fan} -140 171", "{fan} -140 {cut}", "{fan} {cut} 171"]
     }
     :fan_by_radius => {
