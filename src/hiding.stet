@@ -45,9 +45,12 @@ pub fn bare_edges(outline: Shape, zones: [Zone]) -> List<(Point, Point)> {
   for zone in reverse zones {
     area = Border.of(zone.area else outline)
     if zone.wish is none {
-      View.of(area, rim, covers).each_bare_line(line => {
-        for (from, to) in line.parts { edges.push((line.point_at(from), line.point_at(to))) }
-      })
+      view = View.of(area, rim, covers)
+      view.each_bare_line(line => edges.extend(line.edges()))
+
+      // It runs on under a later zone that it meets, even if their arcs leave a sliver between them.
+      clearance = view.bare_clearance()
+      view.each_line_beside(view.covers, clearance, 2.0 * clearance, line => edges.extend(line.edges()))
     }
 
     covers.push(area)
@@ -118,7 +121,7 @@ data Found {}
 
 fn View.has_room(self, clearance: F64) -> Bool {
   borders = [@area, @outline] + @covers
-  @each_line_beside(borders, clearance, _ => fail Found {}) catch _ { return true }
+  @each_line_beside(borders, clearance, 0.0, _ => fail Found {}) catch _ { return true }
   false
 }
 
@@ -127,9 +130,11 @@ fn View.shows_bare(self) -> Bool {
   false
 }
 
+fn View.bare_clearance(self) -> F64 { clearance_among([@area] + @covers) }
+
 // Bare surface counts however thin it is, so its lines lie right on its own edges.
 fn View.each_bare_line<E>(self, visit: fn(Line) fails E) {
-  clearance = clearance_among([@area] + @covers)
+  clearance = @bare_clearance()
   @area.run.each_edge(
     _ => true,
     (from, to) => {
@@ -139,14 +144,16 @@ fn View.each_bare_line<E>(self, visit: fn(Line) fails E) {
     },
   )
 
-  @each_line_beside([@outline] + @covers, clearance, visit)
+  @each_line_beside([@outline] + @covers, clearance, 0.0, visit)
 }
 
 // Calls `visit` with lines beside these borders, where the zone shows `clearance` from every edge.
+// The zone itself is looked for `setback` further from the border than the line is.
 fn View.each_line_beside<E>(
   self,
   borders: [Frozen<Border>],
   clearance: F64,
+  setback: F64,
   visit: fn(Line) fails E,
 ) {
   offset = 1.5 * clearance
@@ -156,15 +163,18 @@ fn View.each_line_beside<E>(
       disc => disc.meets(@area.run.disc),
       (from, to) => {
         edge = Line.between(from, to) else return
-        for side in [offset, -offset] {
+        for side in [1.0, -1.0] {
+          away = edge.along.perpendicular().scale(side)
+
           // It runs on past both corners, to get clear of the tips of a jagged edge.
           var line = Line {
-            start: from + edge.along.perpendicular().scale(side),
+            start: from + away.scale(offset + setback),
             along: edge.along,
             parts: [(-offset, edge.parts[0].1 + offset)],
           }
 
           line.keep(:inside, @area, clearance)
+          line.start = from + away.scale(offset)
           line.keep_in_view(@outline, nearby, clearance)
           if not line.parts.is_empty() { visit(line) }
         }
@@ -234,6 +244,8 @@ fn Line.between(from: Point, to: Point) -> Line? {
 }
 
 fn Line.point_at(self, distance: F64) -> Point { @start + @along.scale(distance) }
+
+fn Line.edges(self) -> List<(Point, Point)> { @parts.map(((from, to)) => (@point_at(from), @point_at(to))) }
 
 // Converts to the line's own axes: x is along it, and y is across it.
 fn Line.locate(self, point: Point) -> Point {

@@ -438,3 +438,11 @@ test "a bare line of half a ridge gives each side a wall of its own, at any slan
     expect not (beside.has(0) and beside.has(1))
   }
 }
+
+test "ridges keep as clear of a bare zone that shares an arc as of one that runs on under it" {
+  (bare, maze) = SharedEdge.arc(each(55, 400), 0).sides()
+  tile = "outline rectangle 0,0 20,20\nridge 4\nbare"
+  is_same = lines_in_square("{tile} {bare}\nmaze {maze}")
+    == lines_in_square("{tile} everywhere\nmaze {maze}")
+  expect is_same
+}
