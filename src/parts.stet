@@ -27,11 +27,13 @@ pub fn redrawn(zones: [Zone]) -> List<Zone> {
   redrawn
 }
 
+// An outer arc doesn't lengthen an inner one, since the two shapes are on opposite sides of it.
 fn with_whole_arcs(areas: [Shape]) -> List<Shape> {
-  arcs = areas.flat_map(area => area.arcs())
+  fans = areas.filter_map(area => if area.form is :fan(fan) | :ring(fan) { some(fan) } else { none })
+  (outers, inners) = (fans.map(fan => fan.arc_at(fan.outer)), fans.map(fan => fan.arc_at(fan.inner)))
   areas.map(area => {
     :fan(fan) = area.form else return area
-    fan.drawn_along(whole_arc(fan.arc_at(fan.outer), arcs), whole_arc(fan.arc_at(fan.inner), arcs))
+    fan.drawn_along(whole_arc(fan.arc_at(fan.outer), outers), whole_arc(fan.arc_at(fan.inner), inners))
   })
 }
 

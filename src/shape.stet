@@ -15,8 +15,9 @@ pub type Shape {
   wholes: List<(Edge, Edge)> = [],
 }
 
-// What a shape was drawn as, if it has arcs or its edges can be joined.
-pub type Form = rectangle | fan(Fan) | circles(center: Point, radii: List<F64>) | other
+// What a shape was drawn as, if it has arcs or its edges can be joined. A circle is a ring
+// with no hole.
+pub type Form = rectangle | fan(Fan) | ring(Fan) | other
 pub data Fan { center: Point, inner: F64, outer: F64, from: F64, to: F64 }
 
 // Angles are in degrees, clockwise from straight up.
@@ -40,13 +41,15 @@ pub fn rectangle(a: Point, b: Point) -> Shape {
   Shape { ..polygon([a, vec2(b.x, a.y), b, vec2(a.x, b.y)]), form: :rectangle }
 }
 
-pub fn circle(center: Point, radius: F64) -> Shape { circles(center, [radius]) }
+pub fn circle(center: Point, radius: F64) -> Shape {
+  whole = Fan { center, inner: 0.0, outer: radius, from: 0.0, to: 360.0 }
+  Shape { ..round([whole.arc_at(radius).corners(0.0, 360.0)]), form: :ring(whole) }
+}
 
-pub fn ring(center: Point, inner: F64, outer: F64) -> Shape { circles(center, [inner, outer]) }
-
-fn circles(center: Point, radii: [F64]) -> Shape {
-  loops = radii.map(radius => Arc { center, radius, from: 0.0, to: 360.0 }.corners(0.0, 360.0))
-  Shape { ..round(loops), form: :circles(center, radii) }
+pub fn ring(center: Point, inner: F64, outer: F64) -> Shape {
+  whole = Fan { center, inner, outer, from: 0.0, to: 360.0 }
+  loops = [inner, outer].map(radius => whole.arc_at(radius).corners(0.0, 360.0))
+  Shape { ..round(loops), form: :ring(whole) }
 }
 
 // Part of a ring, such as the wall of a bowl laid flat.
@@ -67,14 +70,6 @@ pub fn Fan.drawn_along(self, outer: Arc, inner: Arc) -> Shape {
 
 pub fn Shape.drawn_along(self, wholes: [(Edge, Edge)]) -> Shape {
   Shape { ..self, wholes: wholes.filter(((part, whole)) => part != whole) }
-}
-
-pub fn Shape.arcs(self) -> List<Arc> {
-  match @form {
-    :fan(fan) => [fan.arc_at(fan.outer), fan.arc_at(fan.inner)]
-    :circles(center, radii) => radii.map(radius => Arc { center, radius, from: 0.0, to: 360.0 })
-    :rectangle | :other => []
-  }
 }
 
 // The edges that don't stand in for an arc or a curve.

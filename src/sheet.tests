@@ -446,3 +446,11 @@ test "ridges keep as clear of a bare zone that shares an arc as of one that runs
     == lines_in_square("{tile} everywhere\nmaze {maze}")
   expect is_same
 }
+
+test "the arc between two zones of one wish stays where the later one draws it" {
+  (inner, outer) = SharedEdge.arc(337, 29).sides()
+  tile = "outline rectangle 0,0 20,20\nridge 4\nmaze"
+  is_same = lines_in_square("{tile} {inner}\nmaze {outer}")
+    == lines_in_square("{tile} everywhere\nmaze {outer}")
+  expect is_same
+}
