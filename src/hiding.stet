@@ -48,9 +48,15 @@ pub fn bare_edges(outline: Shape, zones: [Zone]) -> List<(Point, Point)> {
       view = View.of(area, rim, covers)
       view.each_bare_line(line => edges.extend(line.edges()))
 
-      // It runs on under a later zone that it meets, even if their arcs leave a sliver between them.
+      // It runs on under a later zone that it meets, even if their arcs leave a sliver between
+      // them.
       clearance = view.bare_clearance()
-      view.each_line_beside(view.covers, clearance, 2.0 * clearance, line => edges.extend(line.edges()))
+      view.each_line_beside(
+        view.covers,
+        clearance,
+        2.0 * clearance,
+        line => edges.extend(line.edges()),
+      )
     }
 
     covers.push(area)
@@ -245,7 +251,9 @@ fn Line.between(from: Point, to: Point) -> Line? {
 
 fn Line.point_at(self, distance: F64) -> Point { @start + @along.scale(distance) }
 
-fn Line.edges(self) -> List<(Point, Point)> { @parts.map(((from, to)) => (@point_at(from), @point_at(to))) }
+fn Line.edges(self) -> List<(Point, Point)> {
+  @parts.map(((from, to)) => (@point_at(from), @point_at(to)))
+}
 
 // Converts to the line's own axes: x is along it, and y is across it.
 fn Line.locate(self, point: Point) -> Point {

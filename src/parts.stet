@@ -2,7 +2,7 @@
 // corners, or a line with other ends, can put a cell on the other side, and that changes the
 // pattern.
 import ./design { Zone }
-import ./shape { Arc, Edge, Shape }
+import ./shape { Arc, Edge, Point, Shape }
 import ./trials { Look }
 
 // Angles in degrees, or lengths in millimeters, that are meant to be equal only miss by rounding.
@@ -29,11 +29,16 @@ pub fn redrawn(zones: [Zone]) -> List<Zone> {
 
 // An outer arc doesn't lengthen an inner one, since the two shapes are on opposite sides of it.
 fn with_whole_arcs(areas: [Shape]) -> List<Shape> {
-  fans = areas.filter_map(area => if area.form is :fan(fan) | :ring(fan) { some(fan) } else { none })
-  (outers, inners) = (fans.map(fan => fan.arc_at(fan.outer)), fans.map(fan => fan.arc_at(fan.inner)))
+  fans =
+    areas.filter_map(area => if area.form is :fan(fan) | :ring(fan) { some(fan) } else { none })
+  (outers, inners) =
+    (fans.map(fan => fan.arc_at(fan.outer)), fans.map(fan => fan.arc_at(fan.inner)))
   areas.map(area => {
     :fan(fan) = area.form else return area
-    fan.drawn_along(whole_arc(fan.arc_at(fan.outer), outers), whole_arc(fan.arc_at(fan.inner), inners))
+    fan.drawn_along(
+      whole_arc(fan.arc_at(fan.outer), outers),
+      whole_arc(fan.arc_at(fan.inner), inners),
+    )
   })
 }
 
@@ -53,33 +58,53 @@ fn whole_arc(part: Arc, arcs: [Arc]) -> Arc {
   }
 }
 
+// A straight edge, and a direction across it into its shape.
+data Side { edge: Edge, inward: Point }
+
+fn sides_of(area: Shape) -> List<Side> {
+  var turning = 0.0
+  area.each_edge((from, to) => { turning += from.cross(to) })
+  area.straight_edges().map(((from, to)) => Side {
+    edge: (from, to),
+    inward: (to - from).perpendicular().scale(turning),
+  })
+}
+
 fn with_whole_lines(areas: [Shape]) -> List<Shape> {
-  edges = areas.flat_map(area => area.straight_edges())
+  sides = areas.flat_map(sides_of)
   areas.map(
-    area => area.drawn_along(area.straight_edges().map(edge => (edge, whole_line(edge, edges))))
+    area => area.drawn_along(sides_of(area).map(side => (side.edge, whole_line(side, sides))))
   )
 }
 
-fn whole_line(part: Edge, edges: [Edge]) -> Edge {
-  start = part.0
-  along = (part.1 - start).normalize() else return part
-  in_line = edges.filter(((a, b)) => {
-    along.cross(a - start).abs() < rounding and along.cross(b - start).abs() < rounding
-  })
+fn whole_line(part: Side, sides: [Side]) -> Edge {
+  (start, end) = part.edge
+  along = (end - start).normalize() else return part.edge
+  length = along.dot(end - start)
+  var stretches = List<(F64, F64)>(), corners: List<Point> = [start, end]
+  for Side { edge: (a, b), inward } in sides {
+    if along.cross(a - start).abs() > rounding or along.cross(b - start).abs() > rounding {
+      continue
+    }
 
-  (from, to) = unbroken_run((0.0, along.dot(part.1 - start)), in_line.map(((a, b)) => {
     (at_a, at_b) = (along.dot(a - start), along.dot(b - start))
-    (min(at_a, at_b), max(at_a, at_b))
-  }))
+    (from, to) = (min(at_a, at_b), max(at_a, at_b))
+    if inward.dot(part.inward) > 0.0 {
+      stretches.push((from, to))
+      corners.extend([a, b])
+    } else if from < length - rounding and to > rounding {
+      return part.edge  // It's a border between two parts, and no edge of the whole.
+    }
+  }
 
   // The whole has to end on the very corners that were given.
-  corners = in_line.flat_map(((a, b)) => [a, b])
-  [first, last] = [from, to].filter_map(
-    end => corners.min_by(corner => (along.dot(corner - start) - end).abs())
-  ) else panic("an edge is in line with itself")
+  (low, high) = unbroken_run((0.0, length), stretches)
+  [first, last] = [low, high].filter_map(
+    at => corners.min_by(corner => (along.dot(corner - start) - at).abs())
+  ) else panic("an edge has corners")
 
   // A level line can't say where it crosses a row, though a part may cross one by rounding.
-  if (last.y - first.y).abs() < shape.tolerance { part } else { (first, last) }
+  if (last.y - first.y).abs() < shape.tolerance { part.edge } else { (first, last) }
 }
 
 // Lengthens a stretch by all the others that lead on from it with no gap.

@@ -447,10 +447,10 @@ test "ridges keep as clear of a bare zone that shares an arc as of one that runs
   expect is_same
 }
 
-test "the arc between two zones of one wish stays where the later one draws it" {
-  (inner, outer) = SharedEdge.arc(337, 29).sides()
+test "the border between two zones of one wish stays where the later one draws it" {
+  (first, second) = each(SharedEdge.arc(337, 29), SharedEdge.eighths(90)).sides()
   tile = "outline rectangle 0,0 20,20\nridge 4\nmaze"
-  is_same = lines_in_square("{tile} {inner}\nmaze {outer}")
-    == lines_in_square("{tile} everywhere\nmaze {outer}")
+  is_same = lines_in_square("{tile} {first}\nmaze {second}")
+    == lines_in_square("{tile} everywhere\nmaze {second}")
   expect is_same
 }
