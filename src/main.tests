@@ -1,5 +1,7 @@
 // These tests run the real main on a simulated machine.
-import server/scenarios { CommandResult, main_host, read_file_bytes, run_command, write_file }
+import server/scenarios {
+  CommandResult, main_host, read_file, read_file_bytes, run_command, write_file,
+}
 
 const coaster = "outline circle 0,0 15\nmaze everywhere ridge 3\n"
 
@@ -33,7 +35,13 @@ test "a stencil with only one color isn't saved, but its zones are still reporte
     write_file("tiny", "outline circle 0,0 15\nmaze circle 0,0 1 ridge 3\nspeck 4")
     result = run_command("tiny --out made")
     expect result.exit_code == 1 and result.stderr.contains("the stencil would be blank")
-    expect result.stdout.starts_with("line 2, maze: asked for 3.00 mm, missed: no ridges")
+    expect result.stdout == """
+      line 2, maze: asked for 3.00 mm, missed: no ridges are left to measure
+        used trial 3 of 3: feed 0.042, kill 0.0615, spread 0.640 grew 2.98 mm maze
+      stencil: 36.00 mm by 36.00 mm, or 240 by 240 pixels
+        cleaned away 1 speck under 4.00 mm
+
+      """
     for name in pictures.names { expect read_file_bytes("made/{name}") is none }
   })
 }
@@ -53,6 +61,8 @@ test "a picture never replaces the design" with scenarios {
     write_file(name, coaster)
     expect run_command("{name} --out .")
       == CommandResult { exit_code: 2, stderr: "coral: {name} would replace the design\n" }
+    expect read_file(name) == coaster
+    expect pictures.names.all(other => other == name or read_file_bytes(other) is none)
   })
 }
 
@@ -122,9 +132,10 @@ fn other_files() -> Map<Text, List<u8>> {
   files
 }
 
-fn run_design(text: Str) -> CommandResult {
+fn run_design(text: Str, seed: Int? = none) -> CommandResult {
   write_file("design.coral", text)
-  run_command("design.coral --out out")
+  options = if seed is some(number) { " --seed {number}" } else { "" }
+  run_command("design.coral --out out{options}")
 }
 
 // No zone comes near the seam, so the pictures have to be as they are without the `join` line.
@@ -339,5 +350,176 @@ test "a large zone whose grooves have all closed is called solid ridge" with sce
 
       """
     expect run_design(text) == CommandResult { exit_code: 0, stdout }
+  })
+}
+
+test "a curved outline grows around its bare eye" with scenarios {
+  set_time_limit(120s)
+  with_tool(() => {
+    text = """
+      outline curve 0,40 25,12 65,3 100,20 125,8 120,40 125,72 100,60 65,77 25,68
+      ridge 3
+      maze everywhere
+      spots circle 0,40 45 ridge 2.5
+      bare circle 22,33 5
+      """
+    stdout = """
+      line 3, maze: asked for 3.00 mm, measured 2.86 mm
+        used trial 3 of 3: feed 0.042, kill 0.0615, spread 0.925 grew 2.99 mm maze
+      line 4, spots: asked for 2.50 mm, measured 2.46 mm
+        used trial 6 of 6: feed 0.034, kill 0.0635, spread 0.445 grew 2.50 mm spots
+      stencil: 130.88 mm by 79.50 mm, or 1047 by 636 pixels
+        cleaned away 0 specks under 1.25 mm
+
+      """
+    expect run_design(text) == CommandResult { exit_code: 0, stdout }
+  })
+}
+
+test "two sizes of spots blend, and each keeps its width" with scenarios {
+  set_time_limit(120s)
+  with_tool(() => {
+    text = """
+      outline circle 0,0 50
+      spots everywhere ridge 4
+      spots circle 0,0 28 ridge 2.5
+      """
+    stdout = """
+      line 2, spots: asked for 4.00 mm, measured 3.97 mm
+        used trial 6 of 6: feed 0.034, kill 0.0635, spread 1.099 grew 4.01 mm spots
+      line 3, spots: asked for 2.50 mm, measured 2.60 mm
+        used trial 6 of 6: feed 0.034, kill 0.0635, spread 0.445 grew 2.50 mm spots
+      stencil: 105.00 mm by 105.00 mm, or 840 by 840 pixels
+        cleaned away 0 specks under 1.25 mm
+
+      """
+    expect run_design(text) == CommandResult { exit_code: 0, stdout }
+  })
+}
+
+test "a coaster's spots fade toward its middle" with scenarios {
+  set_time_limit(120s)
+  with_tool(() => {
+    text = """
+      outline circle 0,0 32
+      spots circle 0,0 32 ridge 5
+      spots circle 0,0 28 ridge 4.75
+      spots circle 0,0 24 ridge 4.5
+      spots circle 0,0 20 ridge 4.25
+      spots circle 0,0 16 ridge 4
+      spots circle 0,0 12 ridge 3.75
+      spots circle 0,0 8 ridge 3.5
+      spots circle 0,0 4 ridge 3.25
+      """
+    stdout = """
+      line 2, spots: asked for 5.00 mm, missed: no ridges are left to measure
+        used trial 6 of 6: feed 0.034, kill 0.0635, spread 0.986 grew 4.96 mm spots
+      line 3, spots: asked for 4.75 mm, measured 4.69 mm
+        used trial 5 of 6: feed 0.031, kill 0.0625, spread 0.905 grew 4.73 mm spots
+      line 4, spots: asked for 4.50 mm, measured 4.58 mm
+        used trial 5 of 6: feed 0.031, kill 0.0625, spread 0.831 grew 4.49 mm spots
+      line 5, spots: asked for 4.25 mm, measured 4.29 mm
+        used trial 6 of 6: feed 0.034, kill 0.0635, spread 0.741 grew 4.25 mm spots
+      line 6, spots: asked for 4.00 mm, measured 4.08 mm
+        used trial 6 of 6: feed 0.034, kill 0.0635, spread 0.658 grew 4.00 mm spots
+      line 7, spots: asked for 3.75 mm, measured 3.90 mm
+        used trial 4 of 6: feed 0.028, kill 0.061, spread 0.584 grew 3.75 mm spots
+      line 8, spots: asked for 3.50 mm, measured 3.73 mm
+        used trial 6 of 6: feed 0.034, kill 0.0635, spread 0.519 grew 3.48 mm spots
+      line 9, spots: asked for 3.25 mm, measured 3.36 mm
+        used trial 6 of 6: feed 0.034, kill 0.0635, spread 0.444 grew 3.22 mm spots
+      stencil: 70.63 mm by 70.63 mm, or 436 by 436 pixels
+        cleaned away 0 specks under 1.63 mm
+
+      """
+    expect run_design(text, seed: 28) == CommandResult { exit_code: 0, stdout }
+  })
+}
+
+test "rings of maze and spots in turn all grow" with scenarios {
+  set_time_limit(120s)
+  with_tool(() => {
+    text = """
+      outline circle 0,0 32
+      maze circle 0,0 32 ridge 4
+      spots circle 0,0 27 ridge 3.5
+      maze circle 0,0 22 ridge 4
+      spots circle 0,0 17 ridge 3.5
+      maze circle 0,0 12 ridge 4
+      spots circle 0,0 7 ridge 3.5
+      maze circle 0,0 2 ridge 4
+      """
+    stdout = """
+      line 2, maze: asked for 4.00 mm, measured 3.91 mm
+        used trial 2 of 3: feed 0.037, kill 0.06, spread 0.837 grew 3.97 mm maze
+      line 3, spots: asked for 3.50 mm, measured 5.38 mm, missed: 1.88 mm too wide
+        used trial 6 of 6: feed 0.034, kill 0.0635, spread 0.444 grew 3.47 mm spots
+      line 4, maze: asked for 4.00 mm, measured 4.39 mm
+        used trial 2 of 3: feed 0.037, kill 0.06, spread 0.837 grew 3.97 mm maze
+      line 5, spots: asked for 3.50 mm, measured 5.25 mm, missed: 1.75 mm too wide
+        used trial 6 of 6: feed 0.034, kill 0.0635, spread 0.444 grew 3.47 mm spots
+      line 6, maze: asked for 4.00 mm, measured 4.27 mm
+        used trial 2 of 3: feed 0.037, kill 0.06, spread 0.837 grew 3.97 mm maze
+      line 7, spots: asked for 3.50 mm, measured 5.58 mm, missed: 2.08 mm too wide
+        used trial 6 of 6: feed 0.034, kill 0.0635, spread 0.444 grew 3.47 mm spots
+      line 8, maze: asked for 4.00 mm, missed: it's too small to measure
+        used trial 2 of 3: feed 0.037, kill 0.06, spread 0.837 grew 3.97 mm maze
+      stencil: 71.05 mm by 71.05 mm, or 406 by 406 pixels
+        cleaned away 0 specks under 1.75 mm
+
+      """
+    expect run_design(text, seed: 378) == CommandResult { exit_code: 0, stdout }
+  })
+}
+
+test "a padded bowl grows across its seam" with scenarios {
+  set_time_limit(120s)
+  with_tool(() => {
+    text = """
+      outline fan 0,0 25 85 -110 110
+      join sides
+      pad 0.4
+      maze everywhere ridge 4
+      spots circle 0,0 62 ridge 4.5
+      spots circle 0,0 42 ridge 3
+      """
+    stdout = """
+      line 4, maze: asked for 4.00 mm, padded to 4.80 mm, measured 4.62 mm
+        used trial 2 of 3: feed 0.037, kill 0.06, spread 1.138 grew 3.98 mm maze
+      line 5, spots: asked for 4.50 mm, padded to 5.30 mm, measured 5.02 mm
+        used trial 6 of 6: feed 0.034, kill 0.0635, spread 0.951 grew 4.50 mm spots
+      line 6, spots: asked for 3.00 mm, padded to 3.80 mm, measured 3.82 mm
+        used trial 5 of 6: feed 0.031, kill 0.0625, spread 0.455 grew 3.01 mm spots
+      stencil: 176.10 mm by 120.15 mm, or 1174 by 801 pixels
+        cleaned away 3 specks under 1.50 mm
+      joined: a bowl 103.89 mm across at one end, 30.56 mm at the other, and 47.49 mm tall
+
+      """
+    expect run_design(text, seed: 2) == CommandResult { exit_code: 0, stdout }
+  })
+}
+
+test "a padded tile grows across its seams, and around thin bare zones" with scenarios {
+  set_time_limit(120s)
+  with_tool(() => {
+    text = """
+      outline rectangle 0,0 70,60
+      join all
+      ridge 3
+      speck 2.5
+      pad 0.9
+      maze everywhere
+      bare circle 0,30 0.3
+      bare rectangle 34.9,0 35.1,30
+      """
+    stdout = """
+      line 6, maze: asked for 3.00 mm, padded to 4.80 mm, measured 4.74 mm
+        used trial 3 of 3: feed 0.042, kill 0.0615, spread 0.640 grew 2.98 mm maze
+      stencil: 76.05 mm by 66.00 mm, or 507 by 440 pixels
+        cleaned away 8 specks under 2.50 mm
+      joined: a tile that repeats every 70.00 mm across and 60.00 mm down
+
+      """
+    expect run_design(text, seed: 3) == CommandResult { exit_code: 0, stdout }
   })
 }
