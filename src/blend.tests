@@ -1,4 +1,5 @@
 import ./design
+import ./samples { maze }
 import ./sheet
 
 // With a cell of 0.5 mm, trials choose these for spots of 3 mm and 6 mm.
@@ -11,7 +12,6 @@ const small = Chemistry {
 }
 
 const large = Chemistry { ..small, feed: 0.028, kill: 0.061, spread: 1.7 }
-const maze = Chemistry { pattern: :maze, feed: 0.042, kill: 0.0615, spread: 0.64, wall_food: 1.0 }
 
 // The chemistry of each cell across the middle of a tile that's 120 cells wide.
 fn across_tile(zones: Str) -> List<Chemistry?> {

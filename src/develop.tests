@@ -1,14 +1,11 @@
-import ./design
-import ./dish { Chemistry }
+import ./dish
 import ./joined { awkward }
-import ./sheet
-
-const maze = Chemistry { pattern: :maze, feed: 0.042, kill: 0.0615, spread: 0.64, wall_food: 1.0 }
+import ./samples { joined_maze, maze }
 
 test "coral crosses a seam, and is the same on both sides of it" {
   set_time_limit(120s)
   outline = awkward[each(0..awkward.size)]
-  laid_out = sheet.lay_out(design.parse("{outline.lines()}maze everywhere ridge 4"))
+  laid_out = joined_maze(outline)
   wrap = laid_out.joined?.wrap else panic("it grows at the seam")
   coral = dish.grow(wrap.plan, [maze], 1, wrap)
   var on_ridges = 0

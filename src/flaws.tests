@@ -1,5 +1,4 @@
-import ./design
-import ./sheet
+import ./samples { maze, sheet_of }
 import ./wrap { Wrap }
 
 // With a cell of 0.5 mm, a spot or a ridge is six cells wide.
@@ -11,15 +10,11 @@ const spots = Chemistry {
   wall_food: 0.5,
 }
 
-const maze = Chemistry { pattern: :maze, feed: 0.042, kill: 0.0615, spread: 0.64, wall_food: 1.0 }
-
 // The mug's cells run from column 6 to column 85, and its second zone starts at row 36.
 fn mug() -> Wrap {
   text =
     "outline rectangle 0,0 40,30\njoin sides\nridge 3\nspots everywhere\nspots rectangle 0,15 40,30"
-  wanted = design.parse(text) catch _ { panic("it's a good design") }
-  (sheet.lay_out(wanted) catch _ { panic("it can be drawn") }).joined?.wrap
-    else panic("it's joined")
+  sheet_of(text).joined?.wrap else panic("it's joined")
 }
 
 // `is_ridge` is given how far a cell is from the seam, and its row.

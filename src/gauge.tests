@@ -1,6 +1,6 @@
 import vectors { vec2 }
-import ./design
 import ./joined { Outline, awkward }
+import ./samples { joined_maze }
 
 fn stripes(width: F64, degrees: F64) -> Grid<Bool> {
   (sin, cos) = (degrees.to_radians().sin(), degrees.to_radians().cos())
@@ -46,7 +46,7 @@ test "each zone is measured apart, and one with no ridges has no width" {
 
 // Draws on a joined piece by each pixel's shares, and returns the width in millimeters.
 fn joined_width(outline: Outline, is_ridge: fn((F64, F64)) -> Bool) -> F64? {
-  laid_out = sheet.lay_out(design.parse("{outline.lines()}maze everywhere ridge 4"))
+  laid_out = joined_maze(outline)
   places = laid_out.places
   ridges = Grid.filled_by(places.width, places.height, (x, y) => {
     center = laid_out.origin + vec2(F64(x) + 0.5, F64(y) + 0.5).scale(0.2)

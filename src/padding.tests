@@ -1,8 +1,7 @@
 import vectors { vec2 }
-import ./design
 import ./drawing { picture }
 import ./joined { Outline, awkward }
-import ./sheet
+import ./samples { joined_maze }
 
 test "a pixel that's exactly the radius away is added, and a further one isn't" {
   dot = picture("..... ..... ..#.. ..... .....")
@@ -16,7 +15,8 @@ test "ridges that meet run together, and none wraps to the next row" {
   expect spread(picture("..#..# ...... ......"), 1.0) == picture(".##### ..#..# ......")
 }
 
-// The ticket's rule, in whole microns.
+// README.md's rule, in whole microns: a pixel turns black if its center is no further than the
+// amount from the center of a black one.
 fn spread_slowly(ridges: Grid<Bool>, amount: Int, pixel: Int) -> Grid<Bool> {
   black = List.filled_by(ridges.cells.size, at => at).filter(at => ridges.cells[at])
   Grid.filled_by(ridges.width, ridges.height, (x, y) => black.any(at => {
@@ -55,7 +55,7 @@ type Amount = Int where 200 <= it <= 2000
 // There's a blot beside one end of the outline, one in a corner of the other, and one halfway. A
 // pixel is 0.2 mm.
 fn expect_spread_on_joined_piece(outline: Outline, amount: Amount) {
-  laid_out = sheet.lay_out(design.parse("{outline.lines()}maze everywhere ridge 4"))
+  laid_out = joined_maze(outline)
   places = laid_out.places
   points = Grid.filled_by(places.width, places.height, (x, y) => {
     laid_out.origin + vec2(F64(x) + 0.5, F64(y) + 0.5).scale(0.2)

@@ -1,6 +1,5 @@
-import ./design
 import ./drawing { picture }
-import ./sheet
+import ./samples { sheet_of }
 
 test "a door joins two rooms, unless it's within the clearance" {
   floor = picture("......... .###.###. .#######. .###.###. .........")
@@ -19,7 +18,7 @@ test "a room that lies across a seam is one room, and the seam isn't a wall" {
     "outline rectangle 0,0 30.2,20.1\njoin all\nmaze circle 0,0 4\nmaze circle 30.2,0 4\n"
       + "maze circle 0,20.1 4\nmaze circle 30.2,20.1 4",
   )
-  wrap = sheet.lay_out(design.parse("{text}\nridge 3")).joined?.wrap else panic("it's joined")
+  wrap = sheet_of("{text}\nridge 3").joined?.wrap else panic("it's joined")
   clearances = List.filled(4, each(0.0, 6.5))
   expect empty_middles(wrap.plan, wrap.stitches, clearances, _ => false).size == 1
 }

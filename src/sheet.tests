@@ -1,6 +1,5 @@
 import ./figure { Figure, Point }
-
-fn sheet_of(text: Str) -> Sheet { lay_out(design.parse(text)) }
+import ./samples { sheet_of }
 
 test "later zones lie on top, unmarked surface is bare, and no zone leaves the outline" {
   sheet = sheet_of("""

@@ -1,8 +1,7 @@
 import vectors { vec2 }
-import ./design
 import ./drawing { picture }
 import ./joined { Outline, awkward }
-import ./sheet
+import ./samples { joined_maze, sheet_of }
 
 fn zones_at(allowed: Grid<Bool>) -> Grid<Place> {
   allowed.map(is_allowed => if is_allowed { Place.zone(0) } else { Place.bare })
@@ -160,7 +159,7 @@ test "any joined picture ends with no specks, flat or joined, and keeps to its z
 
 // The outline is all black, but for a hole 3 mm across. That's 177 pixels, less the hairline's.
 fn expect_hole_to_be_sized_whole(outline: Outline) {
-  laid_out = sheet.lay_out(design.parse("{outline.lines()}maze everywhere ridge 4"))
+  laid_out = joined_maze(outline)
   places = laid_out.places
   down = if outline is :tile(_, _) { [0.0, 1.0] } else { [0.5, 0.5] }
   centers =
@@ -188,8 +187,7 @@ test "a hole is one hole across the seam of a fan whose ends touch" {
 }
 
 test "the hole in a fan of a full turn is widened if it's a speck once the hairline is gone" {
-  laid_out =
-    sheet.lay_out(design.parse("outline fan 0,0 3 20 0 360\njoin sides\nmaze everywhere ridge 4"))
+  laid_out = sheet_of("outline fan 0,0 3 20 0 360\njoin sides\nmaze everywhere ridge 4")
   (grown, bridges) = (laid_out.places.map(_ => true), laid_out.joined?.bridges)
 
   // With its clearance, the hole has about 850 pixels.

@@ -1,9 +1,7 @@
 import math { tau }
-import ./design
 import ./joined { Outline, awkward }
+import ./samples { joined_maze, sheet_of }
 import ./sheet
-
-fn sheet_of(text: Str) -> sheet.Sheet { sheet.lay_out(design.parse(text)) }
 
 // A wave that carries on across every seam.
 fn wave(shares: (F64, F64)) -> F64 { (tau * shares.0 + 1.0).sin() * (tau * shares.1 + 2.0).cos() }
@@ -18,7 +16,7 @@ fn shares_of_cells(outline: Outline, laid_out: sheet.Sheet, wrap: Wrap) -> List<
 }
 
 fn expect_no_edge_at_the_seams(outline: Outline) {
-  laid_out = sheet_of("{outline.lines()}maze everywhere ridge 4")
+  laid_out = joined_maze(outline)
   wrap = laid_out.joined?.wrap else panic("it grows at the seam")
   (width, shares) = (wrap.plan.width, shares_of_cells(outline, laid_out, wrap))
 
@@ -83,7 +81,7 @@ test "the seams don't count if no zone that shows comes near a joined edge" {
 
 test "a seed beside a seam covers just the cells that are near it on the joined piece" {
   outline = awkward[each(0..awkward.size)]
-  laid_out = sheet_of("{outline.lines()}maze everywhere ridge 4")
+  laid_out = joined_maze(outline)
   wrap = laid_out.joined?.wrap else panic("it grows at the seam")
   shares = shares_of_cells(outline, laid_out, wrap)
   point = outline.point_at(0.04, if outline is :tile(_, _) { 0.96 } else { 0.6 }) - laid_out.origin
