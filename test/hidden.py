@@ -1,29 +1,20 @@
 #!/usr/bin/env python3
 # Checks that a zone that can't be seen has one line in the report, and changes nothing else.
-import filecmp
 import os
-import subprocess
+
+from saved import attempt, check_same_pictures, run
 
 HIDDEN = "missed: it's outside the outline, under later zones or too small to show"
-PICTURES = ["preview.ppm", "stencil.ppm", "stencil.svg"]
-
-
-def run(name, lines, *options):
-    with open(f"{name}.coral", "w") as file:
-        file.write("\n".join(lines) + "\n")
-    command = [os.environ["PROGRAM"], f"{name}.coral", "--out", name, *options]
-    return subprocess.run(command, text=True, capture_output=True)
 
 
 def check(design, hidden_line, report, *options):
-    lines = design.splitlines()
-    result = run("with", lines, *options)
-    assert (result.returncode, result.stdout) == (0, report), result
+    assert (printed := run("with", design, *options)) == report, printed
 
+    lines = design.splitlines()
     lines[hidden_line - 1] = "# " + lines[hidden_line - 1]
     rest = [line for line in report.splitlines() if not line.startswith(f"line {hidden_line},")]
-    assert run("without", lines, *options).stdout.splitlines() == rest, design
-    assert filecmp.cmpfiles("with", "without", PICTURES, shallow=False)[0] == PICTURES, design
+    assert run("without", "\n".join(lines), *options).splitlines() == rest, design
+    check_same_pictures("with", "without")
 
 
 # Off the tile.
@@ -74,6 +65,6 @@ stencil: 106.05 mm by 106.05 mm, or 707 by 707 pixels
 )
 
 # With no other zone.
-result = run("none", ["outline rectangle 0,0 60,60", "ridge 4", "maze everywhere", "bare everywhere"])
+result = attempt("none", "outline rectangle 0,0 60,60\nridge 4\nmaze everywhere\nbare everywhere\n")
 assert (result.returncode, result.stdout) == (1, "") and "nothing grows" in result.stderr, result
 assert not os.path.exists("none")

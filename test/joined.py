@@ -1,10 +1,9 @@
 #!/usr/bin/env python3
 # Puts the edges of saved stencils together, and checks that the pattern carries on across the seams.
 import math
-import re
 import statistics
 
-from saved import Piece, beside, check_svg, patches
+from saved import Piece, beside, check_no_specks, check_svg, patches
 
 
 class Rectangle:
@@ -121,9 +120,7 @@ def is_at_end(piece, outline, at, pixels):
 
 def check_specks(piece, raw, outline, speck):
     """`raw` is the same piece with nothing cleaned away. Returns how many of its pinholes lay across a seam."""
-    least = math.pi / 4 * (speck / piece.pixel) ** 2
-    for patch in [*patches(piece.ridges), *patches(set(piece.pixels()) - piece.ridges)]:
-        assert len(patch) >= least, f"there's a speck at {patch[0]}"
+    check_no_specks(piece, speck)
 
     # The surface is the pixels that an outline leaves, once it has its clearance.
     surface = {
@@ -134,14 +131,14 @@ def check_specks(piece, raw, outline, speck):
     }
     assert piece.ridges <= surface, "a ridge is outside, or in the hairline"
     for patch in joined_patches(piece, outline, surface, False):
-        assert len(patch) >= least, f"there's a pinhole at {patch[0]}"
+        assert not piece.is_speck(patch, speck), f"there's a pinhole at {patch[0]}"
 
     # All that has changed is that pinholes were filled and crumbs erased, and each was counted.
-    pinholes = [patch for patch in joined_patches(raw, outline, surface, False) if len(patch) < least + 0.5]
+    pinholes = [patch for patch in joined_patches(raw, outline, surface, False) if piece.is_speck(patch, speck)]
     filled = raw.ridges.union(*pinholes)
-    crumbs = [patch for patch in patches(filled) if len(patch) < least + 0.5]
+    crumbs = [patch for patch in patches(filled) if piece.is_speck(patch, speck)]
     assert piece.ridges == filled.difference(*crumbs)
-    assert int(re.search(r"cleaned away (\d+)", piece.report)[1]) == len(pinholes) + len(crumbs)
+    assert piece.specks_counted() == len(pinholes) + len(crumbs)
     return sum(len(list(patches(patch))) > 1 for patch in pinholes)
 
 

@@ -1,10 +1,9 @@
 #!/usr/bin/env python3
 # Saves each design with and without padding, and compares the two by the rule that README.md gives.
-import filecmp
 import math
 import re
 
-from saved import Piece, check_preview, check_svg, patches
+from saved import Piece, check_no_specks, check_preview, check_same_pictures, check_svg, patches, specks_in
 
 # Every design's narrowest ridge is 4 mm. Lengths that are whole numbers are in microns.
 PIXEL, MARGIN = 200, 4
@@ -20,15 +19,6 @@ def spread(piece, amount):
     return {(x + dx, y + dy) for x, y in piece.ridges for dx, dy in disc}
 
 
-def specks_counted(piece):
-    return int(re.search(r"cleaned away (\d+)", piece.report)[1])
-
-
-def specks_in(piece, ridges, speck):
-    least = math.pi / 4 * (speck / piece.pixel) ** 2 + 0.5
-    return [patch for patch in [*patches(ridges), *patches(set(piece.pixels()) - ridges)] if len(patch) < least]
-
-
 # The rule holds at every pixel, but for the scraps of groove that are filled.
 TILE = "outline rectangle 0,0 60,40\nridge 4\nmaze everywhere\nspots rectangle 35,0 60,40\n"
 plain = save("plain", TILE)
@@ -38,7 +28,7 @@ for amount in 200, 999, 1000, 2000:
     reached = spread(plain, amount) & surface
     scraps = specks_in(plain, reached, 2)
     assert padded.ridges == reached.union(*scraps), amount
-    assert specks_counted(padded) == specks_counted(plain) + len(scraps), padded.report
+    assert padded.specks_counted() == plain.specks_counted() + len(scraps), padded.report
     assert re.findall(r"used.*|stencil.*", padded.report) == re.findall(r"used.*|stencil.*", plain.report)
     check_svg(padded)
     if amount == 1000:
@@ -47,8 +37,7 @@ assert scraps, "no scrap of groove was left, so that wasn't tried"
 
 # Less than a pixel adds nothing.
 save("slight", TILE + "pad 0.199\n")
-for name in "stencil.ppm", "stencil.svg", "preview.ppm":
-    assert filecmp.cmp(f"plain/{name}", f"slight/{name}", shallow=False), name
+check_same_pictures("plain", "slight")
 
 # The width that's told is the padded stencil's. A round spot's goes by its area.
 padded = save("spots", "outline rectangle 0,0 60,40\nspots everywhere ridge 4\npad 0.6\n")
@@ -67,7 +56,7 @@ plain = save("plain", PLAQUE)
 for amount in 800, 2000:
     padded = save("padded", f"{PLAQUE}pad {amount / 1000}\n")
     assert plain.ridges < padded.ridges, "a ridge was cut into"
-    assert not specks_in(padded, padded.ridges, 3)
+    check_no_specks(padded, 3)
     check_svg(padded)
     for x, y in map(padded.center, padded.ridges):
         assert 0.1 < x < 54 and 0.1 < y < 39.9 and abs(x - 37) > 0.18, f"{x},{y} is bare or outside"

@@ -3,7 +3,7 @@
 import math
 import re
 
-from saved import Piece, beside, patches, read_ppm
+from saved import Piece, beside, check_no_specks, read_ppm
 
 # The fine zone has a bare circle, and a bare dot that's below the speck size. The bold zone asks
 # for six times the fine one's width, which is more than the chemistry can reach.
@@ -33,8 +33,7 @@ for x, y in ridges:
     assert math.hypot(*center) + PIXEL * math.sqrt(0.5) <= 50, f"{center} is outside"
     assert math.dist(center, (-25, 0)) > 7.99 and math.dist(center, (-25, 25)) > 0.29, f"{center} is bare"
 
-for patch in [*patches(ridges), *patches(set(piece.pixels()) - ridges)]:
-    assert len(patch) * PIXEL**2 >= math.pi / 4 * 1.5**2, f"there's a speck at {patch[0]}"
+check_no_specks(piece, 1.5)
 
 with open("made/stencil.svg") as file:
     svg = file.read()

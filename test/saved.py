@@ -8,11 +8,19 @@ import re
 import subprocess
 
 
-def run(name, design, *options):
-    """Saves the pictures in the folder `name`, and returns the report."""
+def attempt(name, design, *options):
+    """Asks for the pictures in the folder `name`, and returns how the run ended."""
     with open(f"{name}.coral", "w") as file:
         file.write(design)
-    return subprocess.check_output([os.environ["PROGRAM"], f"{name}.coral", "--out", name, *options], text=True)
+    command = [os.environ["PROGRAM"], f"{name}.coral", "--out", name, *options]
+    return subprocess.run(command, text=True, capture_output=True)
+
+
+def run(name, design, *options):
+    """The same for a run that has to succeed. Returns the report."""
+    result = attempt(name, design, *options)
+    assert result.returncode == 0, result
+    return result.stdout
 
 
 def check_same_pictures(first, second):
@@ -41,6 +49,13 @@ class Piece:
     def measured(self, line):
         return float(re.search(rf"^line {line}, .* measured (\S+) mm", self.report, re.MULTILINE)[1])
 
+    def specks_counted(self):
+        return int(re.search(r"cleaned away (\d+)", self.report)[1])
+
+    def is_speck(self, patch, speck):
+        """Whether it's smaller than a dot `speck` mm wide, once it has lost half a pixel in the SVG."""
+        return len(patch) - 0.5 < math.pi / 4 * (speck / self.pixel) ** 2
+
 
 def read_ppm(path):
     with open(path, "rb") as file:
@@ -65,6 +80,16 @@ def patches(pixels):
                     unseen.remove(other)
                     patch.append(other)
         yield patch
+
+
+def specks_in(piece, ridges, speck):
+    """The specks of either color that the flat piece would have with these ridges."""
+    return [patch for patch in [*patches(ridges), *patches(set(piece.pixels()) - ridges)] if piece.is_speck(patch, speck)]
+
+
+def check_no_specks(piece, speck):
+    specks = specks_in(piece, piece.ridges, speck)
+    assert not specks, f"{piece.name}: there's a speck at {specks[0][0]}"
 
 
 def check_svg(piece):
