@@ -1,11 +1,11 @@
 // Eases one size of spots into the next. Where their settings meet in a step, one side feeds the
 // other, and the spots along the border run together into a ridge.
-import ./dish { Chemistry, Plan }
+import ./dish { Chemistry }
 import ./distances
-import ./wrap { Stitch }
+import ./floor { Floor, Plan }
 
 // The zones' chemistries come first, and then one for each cell that's blended.
-pub data Blend { plan: Plan, chemistries: List<Chemistry> }
+pub data Blend { floor: Floor, chemistries: List<Chemistry> }
 
 // A size has a say in the cells that are less than this many of the larger spots from it.
 const reach_in_spots = 2.0
@@ -13,47 +13,47 @@ const reach_in_spots = 2.0
 // A path this short crosses two seams at most, and has few bends.
 const rounds = 3
 
-// A joined piece gives its `fringe`.
-pub fn across_borders(plan: Plan, fringe: [Stitch], chemistries: [Chemistry]) -> Blend {
+pub fn across_borders(floor: Floor, chemistries: [Chemistry]) -> Blend {
   // A cell keeps its zone's chemistry, unless it grows spots and is near spots of another size.
-  claim result.plan.cells.size == plan.cells.size
+  claim result.floor.plan.cells.size == floor.plan.cells.size
+  claim identical(result.floor.seams, floor.seams) and identical(result.floor.fringe, floor.fringe)
   claim every number, own in chemistries {
     result.chemistries.get(number) is some(kept) and identical(kept, own)
   }
 
   claim if every size in sizes_of_spots(chemistries) {
-    distances_to(size, plan, fringe, chemistries) returns _
+    distances_to(size, floor, chemistries) returns _
   } {
-    every cell, zone in plan.cells {
-      result.plan.cells[cell] == zone or any other in sizes_of_spots(chemistries) {
-        is_near(zone, chemistries, other, distances_to(other, plan, fringe, chemistries).get(cell))
+    every cell, zone in floor.plan.cells {
+      result.floor.plan.cells[cell] == zone or any other in sizes_of_spots(chemistries) {
+        is_near(zone, chemistries, other, distances_to(other, floor, chemistries).get(cell))
       }
     }
   }
 
-  var blend = Blend { plan, chemistries }
+  var blend = Blend { floor, chemistries }
   sizes = sizes_of_spots(chemistries)
   if sizes.size < 2 { return blend }
 
-  var mixes = List<Mix?>.filled(plan.cells.size, none)
+  var mixes = List<Mix?>.filled(floor.plan.cells.size, none)
   for other in sizes {
     invariant every cell, mix in mixes {
       mix is none or any size in sizes {
         is_near(
-          plan.cells[cell],
+          floor.plan.cells[cell],
           chemistries,
           size,
-          distances_to(size, plan, fringe, chemistries).get(cell),
+          distances_to(size, floor, chemistries).get(cell),
         )
       }
     }
 
-    mix_in(edit mixes, other, distances_to(other, plan, fringe, chemistries), plan, chemistries)
+    mix_in(edit mixes, other, distances_to(other, floor, chemistries), floor.plan, chemistries)
   }
 
   for cell, mix in mixes {
     if mix is some(found) {
-      blend.plan.cells[cell] = u32(blend.chemistries.size)
+      blend.floor.plan.cells[cell] = u32(blend.chemistries.size)
       blend.chemistries.push(found.mean())
     }
   }
@@ -106,17 +106,11 @@ fn sizes_of_spots(chemistries: [Chemistry]) -> List<Chemistry> {
 
 // How far each cell is from one size of spots, by a path that keeps to spots. So a bare line or a
 // maze keeps two sizes apart.
-fn distances_to(
-  size: Chemistry,
-  plan: Plan,
-  fringe: [Stitch],
-  chemistries: [Chemistry],
-) -> List<F64> {
+fn distances_to(size: Chemistry, floor: Floor, chemistries: [Chemistry]) -> List<F64> {
   distances.spread_out(
-    plan,
-    fringe,
+    floor,
     rounds,
-    cell => if plan.cells[cell] is some(zone) and chemistries[zone] == size {
+    cell => if floor.plan.cells[cell] is some(zone) and chemistries[zone] == size {
       0.0
     } else {
       F64.infinity()

@@ -21,12 +21,8 @@ fn across_tile(zones: Str) -> List<Chemistry?> {
     if wish.pattern is :maze { maze } else if wish.width == 3000 { small } else { large }
   })
 
-  blend = match laid_out.joined {
-    some(joined) => across_borders(joined.wrap.plan, joined.wrap.stitches, chemistries)
-    none => across_borders(laid_out.plan, [], chemistries)
-  }
-
-  List.filled_by(120, x => blend.plan.at(x + 6, 36).map(number => blend.chemistries[number]))
+  blend = across_borders(laid_out.floor(), chemistries)
+  List.filled_by(120, x => blend.floor.plan.at(x + 6, 36).map(number => blend.chemistries[number]))
 }
 
 const halves = "spots everywhere\nspots rectangle 30,0 60,30 ridge 6\n"

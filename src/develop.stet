@@ -12,8 +12,22 @@ const fade_depth = 2.0
 // The four cells along one axis that a pixel is blended from, with their weights.
 type Taps = [(Int, F64); 4]
 
-// Returns a picture in which true is a ridge. It shares its top left corner with the dish.
-pub fn ridges(coral: Grid<F32>, width: Size, height: Size, cells_per_pixel: F64) -> Grid<Bool> {
+// Returns a picture in which true is a ridge. It shares its top left corner with the dish. `seams`
+// are those of the floor that the coral grew on.
+pub fn ridges(
+  coral: Grid<F32>,
+  seams: Seams?,
+  width: Size,
+  height: Size,
+  cells_per_pixel: F64,
+) -> Grid<Bool> {
+  match seams {
+    none => flat_ridges(coral, width, height, cells_per_pixel)
+    some(joined) => joined_ridges(coral, joined, width, height, cells_per_pixel)
+  }
+}
+
+fn flat_ridges(coral: Grid<F32>, width: Size, height: Size, cells_per_pixel: F64) -> Grid<Bool> {
   columns = List.filled_by(width, x => taps(center(x, cells_per_pixel), coral.width))
   var picture = Grid.filled(width, height, false)
   for y in 0..height {
@@ -27,8 +41,8 @@ pub fn ridges(coral: Grid<F32>, width: Size, height: Size, cells_per_pixel: F64)
   picture
 }
 
-// The same for a joined piece, whose pages lie one below the other in the dish.
-pub fn joined_ridges(
+// A joined piece's pages lie one below the other in the dish.
+fn joined_ridges(
   coral: Grid<F32>,
   seams: Seams,
   width: Size,
@@ -87,5 +101,5 @@ fn blend(taps: Taps, amount_at: fn(Int) -> F64) -> F64 {
 test "a ridge starts where the coral passes the level, even inside a cell" {
   // This reaches 0.19 at 4.3 cells from the left.
   slope = Grid.filled_by(10, 2, (x, _) => F32(x) * 0.05)
-  expect ridges(slope, 100, 20, 0.1) == Grid.filled_by(100, 20, (x, _) => x >= 43)
+  expect ridges(slope, none, 100, 20, 0.1) == Grid.filled_by(100, 20, (x, _) => x >= 43)
 }

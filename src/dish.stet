@@ -3,10 +3,10 @@
 import random
 import ./develop
 import ./flaws
+import ./floor { Floor, Plan, Stitch }
 import ./gauge { Pattern }
 import ./grid { Grid }
 import ./rooms
-import ./wrap { Stitch, Wrap }
 
 // The settings of one zone.
 pub data Chemistry {
@@ -61,22 +61,19 @@ pub fn Chemistry.width(self) -> F64 {
 
 pub fn spread_for_width(cells: F64) -> F64 { (cells / nominal_width).powi(2) }
 
-// Says which of the chemistries each cell has. A cell with none is a wall.
-pub type Plan = Grid<u32?>
-
 // Each cell's rates for one step. A wall's are all 0, so it never changes.
 data Rates { feed: List<F32>, loss: List<F32>, spread: List<F32> }
 
 // Returns the amount of coral in each cell, once it has grown. The outermost cells must be walls.
-// A joined piece gives the `wrap` that its plan is from.
-pub fn grow(plan: Plan, chemistries: [Chemistry], seed: Int, wrap: Wrap? = none) -> Grid<F32> {
-  require has_outer_wall(plan)
+pub fn grow(floor: Floor, chemistries: [Chemistry], seed: Int) -> Grid<F32> {
+  require has_outer_wall(floor.plan)
 
   // At every step, each cell has the rates of its own zone's chemistry, and a wall has none.
   claim before step(_, rates, _, _, _) {
-    follows_plan(rates, plan, chemistries, longest_step(chemistries))
+    follows_plan(rates, floor.plan, chemistries, longest_step(chemistries))
   }
 
+  plan = floor.plan
   step_time = longest_step(chemistries)
   rates = Rates {
     feed: rate_per_cell(plan, chemistries, each => each.feed * step_time),
@@ -84,18 +81,17 @@ pub fn grow(plan: Plan, chemistries: [Chemistry], seed: Int, wrap: Wrap? = none)
     spread: rate_per_cell(plan, chemistries, each => each.spread * step_time),
   }
 
-  var amounts = sow(plan, chemistries, seed, wrap)
-  advance(edit amounts, rates, plan, wrap, step_time, growing_time)
+  var amounts = sow(floor, chemistries, seed)
+  advance(edit amounts, rates, floor, step_time, growing_time)
 
-  regrow(edit amounts, rates, plan, wrap, step_time, (edit resown) => {
-    resow(plan, wrap, chemistries, edit resown)
+  regrow(edit amounts, rates, floor, step_time, (edit resown) => {
+    resow(floor, chemistries, edit resown)
   })
 
   // Only different wishes spoil each other's patterns.
-  if chemistries.any(each => each != chemistries[0])
-      and has_flaws(plan, wrap, chemistries, amounts) {
-    regrow(edit amounts, rates, plan, wrap, step_time, (edit resown) => {
-      resow(plan, wrap, chemistries, edit resown) + mend(plan, wrap, chemistries, edit resown)
+  if chemistries.any(each => each != chemistries[0]) and has_flaws(floor, chemistries, amounts) {
+    regrow(edit amounts, rates, floor, step_time, (edit resown) => {
+      resow(floor, chemistries, edit resown) + mend(floor, chemistries, edit resown)
     })
   }
 
@@ -110,8 +106,7 @@ fn coral_in(amounts: [F32], plan: Plan) -> Grid<F32> {
 fn regrow(
   edit amounts: List<F32>,
   rates: Rates,
-  plan: Plan,
-  wrap: Wrap?,
+  floor: Floor,
   step_time: F64,
   replant: fn(edit List<F32>) -> List<Size>,
 ) {
@@ -122,23 +117,16 @@ fn regrow(
     if seeds == last_seeds { break }  // Coral can't live in any places that are left.
 
     (amounts, last_seeds) = (resown, seeds)
-    advance(edit amounts, rates, plan, wrap, step_time, regrowing_time)
+    advance(edit amounts, rates, floor, step_time, regrowing_time)
   }
 }
 
-fn advance(
-  edit amounts: List<F32>,
-  rates: Rates,
-  plan: Plan,
-  wrap: Wrap?,
-  step_time: F64,
-  time: F64,
-) {
+fn advance(edit amounts: List<F32>, rates: Rates, floor: Floor, step_time: F64, time: F64) {
   steps = (time / step_time).to_int() else panic("a spread is a finite number")
   var next = copy amounts
   for _ in 0..steps {
-    step(amounts, rates, plan.width, F32(step_time), edit next)
-    if wrap is some(joined) { sew(joined.stitches, plan, edit next) }
+    step(amounts, rates, floor.plan.width, F32(step_time), edit next)
+    sew(floor.fringe, floor.plan, edit next)
     swap(edit amounts, edit next)
   }
 }
@@ -205,14 +193,13 @@ fn rate_per_cell(plan: Plan, chemistries: [Chemistry], rate: fn(Chemistry) -> F6
 
 // Returns the amounts to start from. Each row of food is followed by the same row of coral, so that
 // a band of rows is one slice.
-fn sow(plan: Plan, chemistries: [Chemistry], seed: Int, wrap: Wrap? = none) -> List<F32> {
+fn sow(floor: Floor, chemistries: [Chemistry], seed: Int) -> List<F32> {
+  plan = floor.plan
   var food = List.filled(plan.cells.size, F32(1)), coral = List.filled(plan.cells.size, F32(0))
   var is_near_a_seed = List.filled(plan.cells.size, false)
 
   // No seed falls on a fringe, which would give that part of the piece a second chance of one.
-  if wrap is some(joined) {
-    for stitch in joined.stitches { is_near_a_seed[stitch.cell] = true }
-  }
+  for stitch in floor.fringe { is_near_a_seed[stitch.cell] = true }
 
   var rng = random.new(seed), order = List.filled_by(plan.cells.size, i => u32(i))
   rng.shuffle(edit order)
@@ -229,13 +216,13 @@ fn sow(plan: Plan, chemistries: [Chemistry], seed: Int, wrap: Wrap? = none) -> L
 
     // If each zone had seeds of its own, narrow bands would get so many that they'd all starve.
     width = chemistry.nominal_width()
-    each_near(plan, wrap, center, seed_spacing * width, i => {
+    floor.each_near(center, seed_spacing * width, i => {
       if plan.cells[i] is some(other) and chemistries[other].pattern == chemistry.pattern {
         is_near_a_seed[i] = true
       }
     })
 
-    each_near(plan, wrap, center, seed_radius * width, i => {
+    floor.each_near(center, seed_radius * width, i => {
       if plan.cells[i] is not none { (food[i], coral[i]) = (0.5, F32(0.25 + 0.1 * rng.float())) }
     })
   }
@@ -251,19 +238,19 @@ fn sow(plan: Plan, chemistries: [Chemistry], seed: Int, wrap: Wrap? = none) -> L
 
 // Plants a seed in each room that got none, or whose seeds died. Rooms with floor that's a ridge's
 // width from the walls go first, and then any that are narrower. Returns the seeds' centers.
-fn resow(plan: Plan, wrap: Wrap?, chemistries: [Chemistry], edit amounts: [F32]) -> List<Size> {
+fn resow(floor: Floor, chemistries: [Chemistry], edit amounts: [F32]) -> List<Size> {
   var seeds = List<Size>()
   widths = chemistries.map(each => each.nominal_width())
-  fringe = if wrap is some(joined) { joined.stitches[..] } else { [] }
+  plan = floor.plan
   for clearance in [1.0, 0.0] {
-    middles = rooms.empty_middles(plan, fringe, widths.map(width => clearance * width), cell => {
+    middles = rooms.empty_middles(floor, widths.map(width => clearance * width), cell => {
       amounts[coral_index(cell, plan)] > living_coral
     })
 
     // These seeds are smaller than the first ones, which can eat a small room bare and then starve.
     for middle in middles {
       width = widths[plan.cells[middle] else panic("a room has no walls in it")]
-      plant(plan, wrap, middle, seed_radius * width, edit amounts)
+      plant(floor, middle, seed_radius * width, edit amounts)
     }
 
     seeds.extend(middles)
@@ -272,50 +259,45 @@ fn resow(plan: Plan, wrap: Wrap?, chemistries: [Chemistry], edit amounts: [F32])
   seeds
 }
 
-fn has_flaws(plan: Plan, wrap: Wrap?, chemistries: [Chemistry], amounts: [F32]) -> Bool {
+fn has_flaws(floor: Floor, chemistries: [Chemistry], amounts: [F32]) -> Bool {
   var mended = copy amounts
-  not mend(plan, wrap, chemistries, edit mended).is_empty()
+  not mend(floor, chemistries, edit mended).is_empty()
 }
 
 // Sows each bald patch, and cuts each worm back to a spot. Returns the centers of both.
-fn mend(plan: Plan, wrap: Wrap?, chemistries: [Chemistry], edit amounts: [F32]) -> List<Size> {
-  fringe = if wrap is some(joined) { joined.stitches[..] } else { [] }
+fn mend(floor: Floor, chemistries: [Chemistry], edit amounts: [F32]) -> List<Size> {
+  plan = floor.plan
   ridges = coral_in(amounts, plan).map(coral => coral > develop.ridge_level)
   var seeds = List<Size>(), is_near_a_seed = List.filled(plan.cells.size, false)
-  for center in flaws.bald_cells(plan, fringe, chemistries, ridges) {
+  for center in flaws.bald_cells(floor, chemistries, ridges) {
     if is_near_a_seed[center] { continue }
 
     // There's room for a large seed, and a small one can fade away before it takes.
     width = chemistry_at(plan, chemistries, center).nominal_width()
-    plant(plan, wrap, center, 1.5 * seed_radius * width, edit amounts)
+    plant(floor, center, 1.5 * seed_radius * width, edit amounts)
     seeds.push(center)
-    each_near(plan, wrap, center, seed_spacing * width, cell => { is_near_a_seed[cell] = true })
+    floor.each_near(center, seed_spacing * width, cell => { is_near_a_seed[cell] = true })
   }
 
-  for worm in flaws.worms(plan, fringe, chemistries, ridges) {
-    seeds.push(cut_back(plan, wrap, chemistries, worm, edit amounts))
+  for worm in flaws.worms(floor, chemistries, ridges) {
+    seeds.push(cut_back(floor, chemistries, worm, edit amounts))
   }
 
   seeds
 }
 
 // Keeps only the worm's thickest part, and returns the center of that.
-fn cut_back(
-  plan: Plan,
-  wrap: Wrap?,
-  chemistries: [Chemistry],
-  worm: [Size],
-  edit amounts: [F32],
-) -> Size {
+fn cut_back(floor: Floor, chemistries: [Chemistry], worm: [Size], edit amounts: [F32]) -> Size {
+  plan = floor.plan
   head = worm.max_by(cell => amounts[coral_index(cell, plan)]) else panic("a worm has a cell")
   var kept = Set<Size>()
-  each_near(plan, wrap, head, 0.7 * chemistry_at(plan, chemistries, head).width(), cell => {
+  floor.each_near(head, 0.7 * chemistry_at(plan, chemistries, head).width(), cell => {
     _ = kept.add(cell)
   })
 
   // The thin coral along its sides goes too, or it would grow back.
   for center in worm {
-    each_near(plan, wrap, center, 0.3 * chemistry_at(plan, chemistries, center).width(), cell => {
+    floor.each_near(center, 0.3 * chemistry_at(plan, chemistries, center).width(), cell => {
       if not kept.has(cell) { amounts[coral_index(cell, plan)] = 0.0 }
     })
   }
@@ -327,21 +309,15 @@ fn chemistry_at(plan: Plan, chemistries: [Chemistry], cell: Size) -> Chemistry {
   chemistries[plan.cells[cell] else panic("nothing grows on a wall")]
 }
 
-fn plant(plan: Plan, wrap: Wrap?, center: Size, radius: F64, edit amounts: [F32]) {
-  each_near(plan, wrap, center, radius, cell => {
+fn plant(floor: Floor, center: Size, radius: F64, edit amounts: [F32]) {
+  plan = floor.plan
+  floor.each_near(center, radius, cell => {
     if plan.cells[cell] is not none { amounts[food_index(cell, plan)] = 0.5 }
   })
 
-  each_near(plan, wrap, center, 0.7 * radius, cell => {
+  floor.each_near(center, 0.7 * radius, cell => {
     if plan.cells[cell] is not none { amounts[coral_index(cell, plan)] = 0.3 }
   })
-}
-
-fn each_near(plan: Plan, wrap: Wrap?, center: Size, radius: F64, visit: fn(Size)) {
-  match wrap {
-    some(joined) => joined.each_near(center, radius, visit)
-    none => plan.each_near(center, radius, visit)
-  }
 }
 
 fn food_index(cell: Size, plan: Plan) -> Int { cell + cell / plan.width * plan.width }

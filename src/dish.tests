@@ -3,16 +3,19 @@ import ./coverage
 const maze = Chemistry { pattern: :maze, feed: 0.037, kill: 0.06, spread: 0.7, wall_food: 1.0 }
 
 // A square with a wall around it, and another down its middle.
-fn two_rooms(size: Size) -> Plan {
-  Grid.filled_by(size, size, (x, y) => {
+fn two_rooms(size: Size) -> Floor {
+  plan: Plan = Grid.filled_by(size, size, (x, y) => {
     if x == 0 or y == 0 or x == size - 1 or y == size - 1 or x == size / 2 { return none }
     u32(Int(x > size / 2))
   })
+
+  Floor { plan }
 }
 
 test "coral fills the rooms, and never enters a wall" {
-  plan = two_rooms(41)
-  coral = grow(plan, [maze, maze], 1)
+  floor = two_rooms(41)
+  plan = floor.plan
+  coral = grow(floor, [maze, maze], 1)
   for i, amount in coral.cells { expect plan.cells[i] is not none or amount == 0.0 }
   for room in 0..2 {
     amounts =
@@ -106,7 +109,7 @@ fn expect_every_room_to_grow(
     if reach < F64(side) or min(across, down) < door { u32(0) } else { none }
   })
 
-  coral = grow(plan, [chemistry], seed)
+  coral = grow(Floor { plan }, [chemistry], seed)
   for room in 0..9 {
     (left, top) = (wall + room % 3 * pitch, wall + room / 3 * pitch)
     amounts = Grid.filled_by(side, side, (x, y) => coral.at(left + x, top + y))
@@ -154,7 +157,8 @@ test "splitting zones into parts with the same chemistry changes nothing" (
 
   chemistries = [left, right].map(is_maze => if is_maze { maze } else { spots })
   for_parts = List.filled_by(2 * parts, part => chemistries[part % 2])
-  is_same = grow(split, for_parts, seed) == grow(whole, chemistries, seed)
+  is_same =
+    grow(Floor { plan: split }, for_parts, seed) == grow(Floor { plan: whole }, chemistries, seed)
   expect is_same
 }
 
@@ -169,7 +173,7 @@ test "bands get no more seeds than a whole zone, whatever their sizes of spots" 
 
   // Seeds that are two and a half ridges apart cover under a fifth of the floor.
   sizes = List.filled_by(parts, part => Chemistry { ..spots, spread: 0.45 + 0.01 * F64(part) })
-  amounts = sow(plan, sizes, seed)
+  amounts = sow(Floor { plan }, sizes, seed)
   sown =
     List.filled_by(90 * 90, cell => amounts[coral_index(cell, plan)]).count(coral => coral > 0.0)
   expect 90 * 90 / 20 < sown < 90 * 90 / 5
@@ -189,7 +193,7 @@ test "a patch of spots isn't left bald, though the maze around it starves its se
   })
 
   hungry = Chemistry { ..maze, feed: 0.033, kill: 0.058, spread: 0.64 }
-  coral = grow(plan, [hungry, Chemistry { ..spots, feed: 0.031, kill: 0.0625 }], seed)
+  coral = grow(Floor { plan }, [hungry, Chemistry { ..spots, feed: 0.031, kill: 0.0625 }], seed)
   taken = Grid.filled_by(61, 61, (x, y) => plan.at(x, y) is none or coral.at(x, y) > 0.19)
   expect not coverage.has_clear_circle(taken, 10)
 }

@@ -1,11 +1,10 @@
 // Finds where zones that grew together have spoiled each other's patterns.
 import math { pi }
-import ./dish { Chemistry, Plan }
+import ./dish { Chemistry }
 import ./distances
+import ./floor { Floor }
 import ./grid { Grid }
 import ./patches
-import ./rooms
-import ./wrap { Stitch }
 
 // A cell is bald if it's this many ridge widths from any ridge or wall. A pattern that has filled
 // its space leaves little more than one.
@@ -16,14 +15,10 @@ const least_worm = 2.2
 
 // Returns the bald cells, barest first. A wide ridge has a wide groove, even in a finer zone, so
 // the width is the greater of the cell's and the ridge's.
-pub fn bald_cells(
-  plan: Plan,
-  fringe: [Stitch],
-  chemistries: [Chemistry],
-  ridges: Grid<Bool>,
-) -> List<Size> {
-  radii = plan.cells.map(cell => cell.map(zone => bald_radius * chemistries[zone].width()) else 0.0)
-  clear = distances_past(plan, fringe, ridges, _ => 0.0)
+pub fn bald_cells(floor: Floor, chemistries: [Chemistry], ridges: Grid<Bool>) -> List<Size> {
+  radii =
+    floor.plan.cells.map(cell => cell.map(zone => bald_radius * chemistries[zone].width()) else 0.0)
+  clear = distances_past(floor, ridges, _ => 0.0)
   var bald = List<Size>()
   for cell, radius in radii {
     if clear[cell] > radius { bald.push(cell) }
@@ -31,41 +26,31 @@ pub fn bald_cells(
 
   if bald.is_empty() { return bald }
 
-  past_grooves = distances_past(plan, fringe, ridges, cell => radii[cell])
+  past_grooves = distances_past(floor, ridges, cell => radii[cell])
   bald.filter(cell => past_grooves[cell] > 0.0).sorted_by(cell => -clear[cell])
 }
 
 // How far each cell is past the `reach` of the ridges and the walls.
-fn distances_past(
-  plan: Plan,
-  fringe: [Stitch],
-  ridges: Grid<Bool>,
-  reach: fn(Size) -> F64,
-) -> List<F64> {
-  distances.to_nearest(plan, fringe, cell => {
-    if plan.cells[cell] is none or ridges.cells[cell] { -reach(cell) } else { F64.infinity() }
+fn distances_past(floor: Floor, ridges: Grid<Bool>, reach: fn(Size) -> F64) -> List<F64> {
+  distances.to_nearest(floor, cell => {
+    if floor.plan.cells[cell] is none or ridges.cells[cell] { -reach(cell) } else { F64.infinity() }
   })
 }
 
 // Returns the cells of each ridge that lies wholly among spots, and is too large to be one. It
 // finds none unless there are two sizes of spots.
-pub fn worms(
-  plan: Plan,
-  fringe: [Stitch],
-  chemistries: [Chemistry],
-  ridges: Grid<Bool>,
-) -> List<List<Size>> {
+pub fn worms(floor: Floor, chemistries: [Chemistry], ridges: Grid<Bool>) -> List<List<Size>> {
   var worms = List<List<Size>>()
   first = chemistries.first_where(each => each.pattern is :spots) else return worms
   if chemistries.all(each => each.pattern is :maze or each == first) { return worms }
 
-  is_fringe = Set.of(fringe.map(stitch => stitch.cell))
-  patches.each_patch(ridges, rooms.to_twins(plan, fringe), patch => {
+  is_fringe = Set.of(floor.fringe.map(stitch => stitch.cell))
+  patches.each_patch(ridges, floor.bridges(), patch => {
     if not ridges.cells[patch[0]] { return }
 
     var spots = 0.0
     for cell in patch {
-      own = chemistries[plan.cells[cell] else panic("no coral is on a wall")]
+      own = chemistries[floor.plan.cells[cell] else panic("no coral is on a wall")]
       if own.pattern is :maze { return }
       if not is_fringe.has(cell) { spots += 1.0 / (pi / 4.0 * own.width().powi(2)) }
     }

@@ -1,5 +1,5 @@
+import ./floor { Plan }
 import ./samples { maze, sheet_of }
-import ./wrap { Wrap }
 
 // With a cell of 0.5 mm, a spot or a ridge is six cells wide.
 const spots = Chemistry {
@@ -11,10 +11,10 @@ const spots = Chemistry {
 }
 
 // The mug's cells run from column 6 to column 85, and its second zone starts at row 36.
-fn mug() -> Wrap {
+fn mug() -> Floor {
   text =
     "outline rectangle 0,0 40,30\njoin sides\nridge 3\nspots everywhere\nspots rectangle 0,15 40,30"
-  sheet_of(text).joined?.wrap else panic("it's joined")
+  sheet_of(text).floor()
 }
 
 // `is_ridge` is given how far a cell is from the seam, and its row.
@@ -29,21 +29,21 @@ test "a worm is sized whole across a seam, and a dividing spot or a maze's ridge
   (joined, sizes) = (mug(), [spots, Chemistry { ..spots, spread: 0.46 }])
   [long, short] = [10, 6].map(half => ridges_on(joined.plan, (x, y) => x < half and 34 <= y < 38))
     else panic("there are two")
-  expect worms(joined.plan, joined.stitches, sizes, long).size == 1
-  expect worms(joined.plan, joined.stitches, sizes, short).is_empty()
-  expect worms(joined.plan, joined.stitches, [spots, maze, sizes[1]], long).is_empty()
+  expect worms(joined, sizes, long).size == 1
+  expect worms(joined, sizes, short).is_empty()
+  expect worms(joined, [spots, maze, sizes[1]], long).is_empty()
 }
 
 test "a bald patch is sized whole across a seam, and a wide ridge's groove isn't one" {
   joined = mug()
   [wide, narrow] =
     [11, 8].map(half => ridges_on(joined.plan, (x, _) => x >= half)) else panic("there are two")
-  expect bald_cells(joined.plan, joined.stitches, [spots, spots], wide).size > 0
-  expect bald_cells(joined.plan, joined.stitches, [spots, spots], narrow).is_empty()
+  expect bald_cells(joined, [spots, spots], wide).size > 0
+  expect bald_cells(joined, [spots, spots], narrow).is_empty()
 
   // The spots are bare, but the maze beside them is three times as wide.
   beside = ridges_on(joined.plan, (_, y) => y >= 36 and y % 2 == 0)
-  expect bald_cells(joined.plan, joined.stitches, [spots, maze], beside).size > 0
+  expect bald_cells(joined, [spots, maze], beside).size > 0
   bold = Chemistry { ..maze, spread: 9.0 * maze.spread }
-  expect bald_cells(joined.plan, joined.stitches, [spots, bold], beside).is_empty()
+  expect bald_cells(joined, [spots, bold], beside).is_empty()
 }

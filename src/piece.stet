@@ -40,18 +40,9 @@ pub fn make(design: Design, sheet: Sheet, seed: Int) -> Piece {
     named = result.zones.map(zone => zone.choice.trials[zone.choice.chosen].chemistry)
     (width, height) = (sheet.places.width, sheet.places.height)
     scale = F64(sheet.pixel) / F64(sheet.cell)
-    ridges = match sheet.joined {
-      none => {
-        blended = blend.across_borders(sheet.plan, [], named)
-        develop.ridges(dish.grow(blended.plan, blended.chemistries, seed), width, height, scale)
-      }
-      some(joined) => {
-        blended = blend.across_borders(joined.wrap.plan, joined.wrap.stitches, named)
-        coral = dish.grow(blended.plan, blended.chemistries, seed, joined.wrap)
-        develop.joined_ridges(coral, joined.wrap.seams, width, height, scale)
-      }
-    }
-
+    blended = blend.across_borders(sheet.floor(), named)
+    coral = dish.grow(blended.floor, blended.chemistries, seed)
+    ridges = develop.ridges(coral, blended.floor.seams, width, height, scale)
     unpadded = stencil.cut(ridges, sheet.places, sheet.smallest_patch, sheet.joined?.bridges)
     identical(result.stencil, pad(unpadded, design.pad, sheet))
       and (design.pad >= sheet.pixel or identical(result.stencil, unpadded))
@@ -115,14 +106,9 @@ pub fn make(design: Design, sheet: Sheet, seed: Int) -> Piece {
 fn grow_ridges(sheet: Sheet, chemistries: [Chemistry], seed: Int) -> Grid<Bool> {
   (width, height) = (sheet.places.width, sheet.places.height)
   scale = F64(sheet.pixel) / F64(sheet.cell)
-  joined = sheet.joined else {
-    blended = blend.across_borders(sheet.plan, [], chemistries)
-    return develop.ridges(dish.grow(blended.plan, blended.chemistries, seed), width, height, scale)
-  }
-
-  blended = blend.across_borders(joined.wrap.plan, joined.wrap.stitches, chemistries)
-  coral = dish.grow(blended.plan, blended.chemistries, seed, joined.wrap)
-  develop.joined_ridges(coral, joined.wrap.seams, width, height, scale)
+  blended = blend.across_borders(sheet.floor(), chemistries)
+  coral = dish.grow(blended.floor, blended.chemistries, seed)
+  develop.ridges(coral, blended.floor.seams, width, height, scale)
 }
 
 // Padding can reach bare surface and leave new specks, so the stencil is cut again.

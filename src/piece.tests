@@ -1,5 +1,6 @@
 import ./coverage
 import ./figure
+import ./floor { Floor }
 
 const halves = """
   outline rectangle 0,0 60,40
@@ -27,7 +28,8 @@ test "each zone is grown with its closest trial, and comes out near its wish" {
 
   places = laid_out.places
   ridges = develop.ridges(
-    dish.grow(laid_out.plan, chemistries, 7),
+    dish.grow(Floor { plan: laid_out.plan }, chemistries, 7),
+    none,
     places.width,
     places.height,
     100.0 / 333.0,

@@ -2,12 +2,12 @@ import ./drawing { picture }
 import ./samples { sheet_of }
 
 test "a door joins two rooms, unless it's within the clearance" {
-  floor = picture("......... .###.###. .#######. .###.###. .........")
-  plan: Plan = floor.map(is_floor => if is_floor { some(u32(0)) } else { none })
+  drawn = picture("......... .###.###. .#######. .###.###. .........")
+  floor = Floor { plan: drawn.map(is_open => if is_open { some(u32(0)) } else { none }) }
   (left, right) = (2 * 9 + 2, 2 * 9 + 6)
-  expect empty_middles(plan, [], [1.0], _ => false) == [left, right]
-  expect empty_middles(plan, [], [1.0], cell => cell == left) == [right]
-  expect empty_middles(plan, [], [0.0], cell => cell == left).is_empty()
+  expect empty_middles(floor, [1.0], _ => false) == [left, right]
+  expect empty_middles(floor, [1.0], cell => cell == left) == [right]
+  expect empty_middles(floor, [0.0], cell => cell == left).is_empty()
 }
 
 test "a room that lies across a seam is one room, and the seam isn't a wall" {
@@ -18,7 +18,7 @@ test "a room that lies across a seam is one room, and the seam isn't a wall" {
     "outline rectangle 0,0 30.2,20.1\njoin all\nmaze circle 0,0 4\nmaze circle 30.2,0 4\n"
       + "maze circle 0,20.1 4\nmaze circle 30.2,20.1 4",
   )
-  wrap = sheet_of("{text}\nridge 3").joined?.wrap else panic("it's joined")
+  floor = sheet_of("{text}\nridge 3").floor()
   clearances = List.filled(4, each(0.0, 6.5))
-  expect empty_middles(wrap.plan, wrap.stitches, clearances, _ => false).size == 1
+  expect empty_middles(floor, clearances, _ => false).size == 1
 }

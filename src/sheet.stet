@@ -3,14 +3,13 @@ import math { pi }
 import vectors { vec2 }
 import ./bridges { Bridges }
 import ./design { Design, Mistake, Zone, growing_count, has_bare_zone }
-import ./dish
+import ./floor { Floor, Plan }
 import ./grid { Grid }
 import ./hiding
 import ./joint { Joint }
 import ./seams { Seams, center_of }
 import ./shape { Frame, Point, Shape, Span, covers }
 import ./trials { Microns }
-import ./wrap { Wrap }
 
 // A zone's number is its position in the design's `wishes`.
 pub type Place = outside | bare | zone(u32)
@@ -19,7 +18,7 @@ pub data Sheet {
   // The top left corner of both grids.
   origin: Point,
   cell: Microns,
-  plan: dish.Plan,
+  plan: Plan,
   pixel: Microns,
   places: Grid<Place>,
   // The fewest pixels that a patch can have and not be a speck.
@@ -28,8 +27,8 @@ pub data Sheet {
   joined: Joined?,
 }
 
-// `wrap` is for the cells, and the rest for the pixels.
-pub data Joined { wrap: Wrap, seams: Seams, bridges: Bridges }
+// `cell_seams` is for the cells, and the rest for the pixels.
+pub data Joined { cell_seams: Seams, seams: Seams, bridges: Bridges }
 
 // Both grids are sized by the narrowest ridge, but pixels are never coarse enough to see in print.
 const cells_per_ridge = 6
@@ -53,6 +52,15 @@ pub const no_room = "the outline has no room inside it"
 
 pub fn Place.zone_number(self) -> u32? {
   if self is :zone(number) { number } else { none }
+}
+
+// The cells that the piece grows on, with its edges joined if they are.
+pub fn Sheet.floor(self) -> Floor {
+  if @joined is some(joined) {
+    Floor.joined(joined.cell_seams, @plan)
+  } else {
+    Floor { plan: @plan }
+  }
 }
 
 pub fn lay_out(design: Design) -> Sheet {
@@ -107,7 +115,7 @@ pub fn lay_out(design: Design) -> Sheet {
     seams = Seams.of(joint, pixel_frame)
     if grows_near(seams, places, 0.5 * F64(design.narrowest_ridge) / F64(pixel)) {
       bridges = Bridges.over(gap_of(joint, places, pixel_frame), seams)
-      joined = Joined { wrap: Wrap.of(Seams.of(joint, cell_frame), plan), seams, bridges }
+      joined = Joined { cell_seams: Seams.of(joint, cell_frame), seams, bridges }
     }
   }
 

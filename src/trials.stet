@@ -2,6 +2,7 @@
 import parallel
 import ./develop
 import ./dish { Chemistry }
+import ./floor { Floor, Plan }
 import ./gauge { Pattern }
 import ./grid { Grid }
 import ./sheet { Place }
@@ -147,13 +148,13 @@ pub fn microns(width: F64, unit: F64) -> Microns {
 
 fn grow_patch(chemistry: Chemistry, cell: Microns) -> Trial {
   side = (patch_widths * chemistry.nominal_width()).to_int() else panic("a spread is finite")
-  plan: dish.Plan = Grid.filled_by(side, side, (x, y) => {
+  plan: Plan = Grid.filled_by(side, side, (x, y) => {
     if 0 < x < side - 1 and 0 < y < side - 1 { u32(0) } else { none }
   })
 
   pixels = side * pixels_per_cell
-  coral = dish.grow(plan, [chemistry], trial_seed)
-  ridges = develop.ridges(coral, pixels, pixels, 1.0 / F64(pixels_per_cell))
+  coral = dish.grow(Floor { plan }, [chemistry], trial_seed)
+  ridges = develop.ridges(coral, none, pixels, pixels, 1.0 / F64(pixels_per_cell))
   border = border_share * F64(pixels)
   places: Grid<Place> = Grid.filled_by(pixels, pixels, (x, y) => {
     if F64(min(x, y)) >= border and F64(pixels - max(x, y)) > border { :zone(0) } else { :bare }
