@@ -1,6 +1,6 @@
 // Eases one size of spots into the next. Where their settings meet in a step, one side feeds the
 // other, and the spots along the border run together into a ridge.
-import ./dish { Chemistry }
+import ./chemistry { Chemistry, has_two_sizes_of_spots }
 import ./distances
 import ./floor { Floor, Plan }
 
@@ -32,9 +32,9 @@ pub fn across_borders(floor: Floor, chemistries: [Chemistry]) -> Blend {
   }
 
   var blend = Blend { floor, chemistries }
-  sizes = sizes_of_spots(chemistries)
-  if sizes.size < 2 { return blend }
+  if not has_two_sizes_of_spots(chemistries) { return blend }
 
+  sizes = sizes_of_spots(chemistries)
   var mixes = List<Mix?>.filled(floor.plan.cells.size, none)
   for other in sizes {
     invariant every cell, mix in mixes {

@@ -1,32 +1,12 @@
 // Two chemicals that spread and react in a dish, by the Gray-Scott model. Food is fed in
 // everywhere, and coral eats it to make more coral. Ridges form where the coral is thick.
 import random
+import ./chemistry { Chemistry, are_all_the_same }
 import ./develop
 import ./flaws
 import ./floor { Floor, Plan, Stitch }
-import ./gauge { Pattern }
 import ./grid { Grid }
 import ./rooms
-
-// The settings of one zone.
-pub data Chemistry {
-  pattern: Pattern,  // What it's meant to grow.
-  feed: F64,         // How fast food is topped up.
-  kill: F64,         // How fast coral dies.
-  // How fast the food spreads. Coral spreads half as fast. A ridge's width goes by its square root.
-  spread: F64,
-  // The food that a wall offers. A well-fed wall grows a ridge along itself, like a frame.
-  wall_food: F64,
-}
-
-// The widest ridges take this many times as many steps to grow as the narrowest.
-pub const max_spread = 12.0
-
-// Roughly how many cells wide a ridge is when the spread is 1. Trials find the true figure.
-const nominal_width = 7.5
-
-// A spot is at least this many cells wide when the spread is 1, and up to 5% more.
-const spot_width = 8.9
 
 // A seed reaches this many ridge widths from its center, and the next is at least this many away.
 const seed_radius = 0.57
@@ -48,18 +28,6 @@ const trace_of_coral: F32 = 1e-9
 
 // How many cells one core takes at a time.
 const cells_per_band = 16_384
-
-pub fn Chemistry.nominal_width(self) -> F64 { nominal_width * @spread.sqrt() }
-
-// In cells. This is nearer than the nominal width, which is a maze's.
-pub fn Chemistry.width(self) -> F64 {
-  match @pattern {
-    :maze => @nominal_width()
-    :spots => spot_width * @spread.sqrt()
-  }
-}
-
-pub fn spread_for_width(cells: F64) -> F64 { (cells / nominal_width).powi(2) }
 
 // Each cell's rates for one step. A wall's are all 0, so it never changes.
 data Rates { feed: List<F32>, loss: List<F32>, spread: List<F32> }
@@ -89,7 +57,7 @@ pub fn grow(floor: Floor, chemistries: [Chemistry], seed: Int) -> Grid<F32> {
   })
 
   // Only different wishes spoil each other's patterns.
-  if chemistries.any(each => each != chemistries[0]) and has_flaws(floor, chemistries, amounts) {
+  if not are_all_the_same(chemistries) and has_flaws(floor, chemistries, amounts) {
     regrow(edit amounts, rates, floor, step_time, (edit resown) => {
       resow(floor, chemistries, edit resown) + mend(floor, chemistries, edit resown)
     })

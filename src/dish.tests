@@ -1,3 +1,4 @@
+import ./chemistry { max_spread }
 import ./coverage
 
 const maze = Chemistry { pattern: :maze, feed: 0.037, kill: 0.06, spread: 0.7, wall_food: 1.0 }

@@ -1,6 +1,6 @@
 // Finds where zones that grew together have spoiled each other's patterns.
 import math { pi }
-import ./dish { Chemistry }
+import ./chemistry { Chemistry, has_two_sizes_of_spots }
 import ./distances
 import ./floor { Floor }
 import ./grid { Grid }
@@ -41,8 +41,7 @@ fn distances_past(floor: Floor, ridges: Grid<Bool>, reach: fn(Size) -> F64) -> L
 // finds none unless there are two sizes of spots.
 pub fn worms(floor: Floor, chemistries: [Chemistry], ridges: Grid<Bool>) -> List<List<Size>> {
   var worms = List<List<Size>>()
-  first = chemistries.first_where(each => each.pattern is :spots) else return worms
-  if chemistries.all(each => each.pattern is :maze or each == first) { return worms }
+  if not has_two_sizes_of_spots(chemistries) { return worms }
 
   is_fringe = Set.of(floor.fringe.map(stitch => stitch.cell))
   patches.each_patch(ridges, floor.bridges(), patch => {

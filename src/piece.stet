@@ -1,8 +1,9 @@
 // Takes a design through its trials and its growing, to a stencil that has been measured.
 import ./blend
+import ./chemistry { Chemistry }
 import ./design { Design }
 import ./develop
-import ./dish { Chemistry }
+import ./dish
 import ./gauge
 import ./grid { Grid }
 import ./padding

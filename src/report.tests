@@ -1,4 +1,4 @@
-import ./dish { Chemistry }
+import ./chemistry { Chemistry }
 import ./grid { Grid }
 import ./stencil as cutting
 import ./trials { Choice }

@@ -1,7 +1,7 @@
 // The settings and sheets that several modules' tests start from. The program itself lays these
 // out, so they're inputs, and nothing to compare it with.
+import ./chemistry { Chemistry }
 import ./design
-import ./dish { Chemistry }
 import ./joined { Outline }
 import ./sheet { Sheet }
 

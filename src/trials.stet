@@ -1,7 +1,8 @@
 // Finds the chemistry for a wish, by growing small patches and measuring them.
 import parallel
+import ./chemistry { Chemistry, max_spread, spread_for_width }
 import ./develop
-import ./dish { Chemistry }
+import ./dish
 import ./floor { Floor, Plan }
 import ./gauge { Pattern }
 import ./grid { Grid }
@@ -83,7 +84,7 @@ fn run(wish: Look, cell: Microns) -> List<Trial> {
   // What's recorded of a trial is what its own chemistry grew.
   claim every trial in result { identical(trial, grow_patch(trial.chemistry, cell)) }
 
-  first_guess = min(dish.spread_for_width(F64(wish.width) / F64(cell)), dish.max_spread)
+  first_guess = min(spread_for_width(F64(wish.width) / F64(cell)), max_spread)
   var candidates = recipes(wish.pattern, first_guess), trials = List<Trial>()
   for _ in 0..max_rounds {
     round = parallel.map(candidates, chemistry => grow_patch(chemistry, cell))
@@ -135,7 +136,7 @@ fn is_close_enough(trial: Trial, wish: Look) -> Bool {
 fn adjusted(trial: Trial, wish: Look) -> Chemistry? {
   grown = try trial.grown
   ratio = F64(wish.width) / F64(grown.width)
-  spread = min(trial.chemistry.spread * ratio * ratio, dish.max_spread)
+  spread = min(trial.chemistry.spread * ratio * ratio, max_spread)
   if spread == trial.chemistry.spread { return none }
 
   Chemistry { ..trial.chemistry, spread }

@@ -18,7 +18,7 @@ test "the right pattern beats the right width, and anything beats nothing" {
 test "a ridge that's half as wide as wished gets four times the spread, up to the limit" {
   expect adjusted(maze(1500), maze_3mm)?.spread == 4.0
   limited = adjusted(maze(100), maze_3mm) else panic("it can be adjusted")
-  expect limited.spread == dish.max_spread
+  expect limited.spread == max_spread
   expect adjusted(Trial { ..maze(1000), chemistry: limited }, maze_3mm) is none
 }
 
