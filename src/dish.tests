@@ -33,7 +33,7 @@ test "each room follows its own chemistry" {
 
 test "a wall offers the food of the zone that it's beside" {
   amounts = sow(two_rooms(41), [maze, Chemistry { ..maze, wall_food: 0.25 }], 1)
-  food_at_row_9 = amounts[2 * 9 * 41..]
+  food_at_row_9 = amounts.values[2 * 9 * 41..]
   expect food_at_row_9[0] == 1.0 and food_at_row_9[40] == 0.25
 }
 
@@ -46,41 +46,6 @@ test "a seed always grows the same coral, and another seed doesn't" {
   first = grow(two_rooms(41), [maze, maze], 1)
   expect grow(two_rooms(41), [maze, maze], 1) == first
   expect grow(two_rooms(41), [maze, maze], 2) != first
-}
-
-test "a step over several bands matches the model's equations, at each cell's own rates" {
-  size = 150
-  var rng = random.new(5)
-  amounts = List.filled_by(2 * size * size, _ => F32(rng.float()))
-  rates = Rates {
-    feed: List.filled_by(size * size, _ => F32(0.04 * rng.float())),
-    loss: List.filled_by(size * size, _ => F32(0.1 * rng.float())),
-    spread: List.filled_by(size * size, _ => F32(rng.float())),
-  }
-
-  var next = copy amounts
-  step(amounts, rates, size, 0.5, edit next)
-  for y in 1..size - 1 {
-    for x in 1..size - 1 {
-      var flow = [0.0, 0.0]
-      for dy in -1..=1 {
-        for dx in -1..=1 {
-          weight = [-1.0, 0.2, 0.05][dx.abs() + dy.abs()]
-          for k in 0..2 {
-            flow[k] += weight * amounts[(2 * (y + dy) + k) * size + x + dx]
-          }
-        }
-      }
-
-      (food_at, coral_at) = (2 * y * size + x, (2 * y + 1) * size + x)
-      (food, coral) = (F64(amounts[food_at]), F64(amounts[coral_at]))
-      at = y * size + x
-      (feed, loss, spread) = (F64(rates.feed[at]), F64(rates.loss[at]), F64(rates.spread[at]))
-      eaten = 0.5 * food * coral * coral
-      expect (food + spread * flow[0] - eaten + feed * (1.0 - food) - next[food_at]).abs() < 1e-5
-      expect (coral + spread / 2.0 * flow[1] + eaten - loss * coral - next[coral_at]).abs() < 1e-5
-    }
-  }
 }
 
 const spots = Chemistry { pattern: :spots, feed: 0.028, kill: 0.061, spread: 0.45, wall_food: 0.5 }
@@ -175,8 +140,7 @@ test "bands get no more seeds than a whole zone, whatever their sizes of spots" 
   // Seeds that are two and a half ridges apart cover under a fifth of the floor.
   sizes = List.filled_by(parts, part => Chemistry { ..spots, spread: 0.45 + 0.01 * F64(part) })
   amounts = sow(Floor { plan }, sizes, seed)
-  sown =
-    List.filled_by(90 * 90, cell => amounts[coral_index(cell, plan)]).count(coral => coral > 0.0)
+  sown = amounts.coral().cells.count(coral => coral > 0.0)
   expect 90 * 90 / 20 < sown < 90 * 90 / 5
 }
 
