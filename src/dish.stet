@@ -1,5 +1,4 @@
 // Grows coral in a dish: sows it, lets it spread, and repairs what didn't take.
-import random
 import ./amounts { Amounts }
 import ./chemistry { Chemistry, are_all_the_same }
 import ./develop
@@ -8,10 +7,7 @@ import ./floor { Floor, Plan }
 import ./grid { Grid }
 import ./reaction { Rates }
 import ./rooms
-
-// A seed reaches this many ridge widths from its center, and the next is at least this many away.
-const seed_radius = 0.57
-const seed_spacing = 2.5
+import ./sowing { plant_late, seed_radius, seed_spacing }
 
 // By this time the seeds have met, and the pattern has nearly stopped moving.
 const growing_time = 4000.0
@@ -34,7 +30,7 @@ pub fn grow(floor: Floor, chemistries: [Chemistry], seed: Int) -> Grid<F32> {
   }
 
   rates = Rates.of(floor.plan, chemistries)
-  var amounts = sow(floor, chemistries, seed)
+  var amounts = sowing.first_amounts(floor, chemistries, seed)
   reaction.advance(edit amounts, rates, floor.fringe, growing_time)
 
   regrow(edit amounts, rates, floor, (edit resown) => { resow(floor, chemistries, edit resown) })
@@ -78,47 +74,6 @@ fn has_outer_wall(plan: Plan) -> Bool {
   true
 }
 
-// Returns the amounts to start from.
-fn sow(floor: Floor, chemistries: [Chemistry], seed: Int) -> Amounts {
-  plan = floor.plan
-  var amounts = Amounts.unsown(plan.width, plan.height)
-  var is_near_a_seed = List.filled(plan.cells.size, false)
-
-  // No seed falls on a fringe, which would give that part of the piece a second chance of one.
-  for stitch in floor.fringe { is_near_a_seed[stitch.cell] = true }
-
-  var rng = random.new(seed), order = List.filled_by(plan.cells.size, i => u32(i))
-  rng.shuffle(edit order)
-
-  // Seeds fall at random wherever there's room, so they're even but not in rows.
-  for center in order {
-    zone = plan.cells[center] else continue
-    chemistry = chemistries[zone]
-    plan.each_near(center, 1.5, i => {
-      if plan.cells[i] is none { amounts.set_food(i, F32(chemistry.wall_food)) }
-    })
-
-    if is_near_a_seed[center] { continue }
-
-    // If each zone had seeds of its own, narrow bands would get so many that they'd all starve.
-    width = chemistry.nominal_width()
-    floor.each_near(center, seed_spacing * width, i => {
-      if plan.cells[i] is some(other) and chemistries[other].pattern == chemistry.pattern {
-        is_near_a_seed[i] = true
-      }
-    })
-
-    floor.each_near(center, seed_radius * width, i => {
-      if plan.cells[i] is not none {
-        amounts.set_food(i, 0.5)
-        amounts.set_coral(i, F32(0.25 + 0.1 * rng.float()))
-      }
-    })
-  }
-
-  amounts
-}
-
 // Plants a seed in each room that got none, or whose seeds died. Rooms with floor that's a ridge's
 // width from the walls go first, and then any that are narrower. Returns the seeds' centers.
 fn resow(floor: Floor, chemistries: [Chemistry], edit amounts: Amounts) -> List<Size> {
@@ -130,10 +85,9 @@ fn resow(floor: Floor, chemistries: [Chemistry], edit amounts: Amounts) -> List<
       amounts.coral_at(cell) > living_coral
     })
 
-    // These seeds are smaller than the first ones, which can eat a small room bare and then starve.
     for middle in middles {
       width = widths[plan.cells[middle] else panic("a room has no walls in it")]
-      plant(floor, middle, seed_radius * width, edit amounts)
+      plant_late(edit amounts, floor, middle, seed_radius * width)
     }
 
     seeds.extend(middles)
@@ -157,7 +111,7 @@ fn mend(floor: Floor, chemistries: [Chemistry], edit amounts: Amounts) -> List<S
 
     // There's room for a large seed, and a small one can fade away before it takes.
     width = chemistry_at(plan, chemistries, center).nominal_width()
-    plant(floor, center, 1.5 * seed_radius * width, edit amounts)
+    plant_late(edit amounts, floor, center, 1.5 * seed_radius * width)
     seeds.push(center)
     floor.each_near(center, seed_spacing * width, cell => { is_near_a_seed[cell] = true })
   }
@@ -190,15 +144,4 @@ fn cut_back(floor: Floor, chemistries: [Chemistry], worm: [Size], edit amounts: 
 
 fn chemistry_at(plan: Plan, chemistries: [Chemistry], cell: Size) -> Chemistry {
   chemistries[plan.cells[cell] else panic("nothing grows on a wall")]
-}
-
-fn plant(floor: Floor, center: Size, radius: F64, edit amounts: Amounts) {
-  plan = floor.plan
-  floor.each_near(center, radius, cell => {
-    if plan.cells[cell] is not none { amounts.set_food(cell, 0.5) }
-  })
-
-  floor.each_near(center, 0.7 * radius, cell => {
-    if plan.cells[cell] is not none { amounts.set_coral(cell, 0.3) }
-  })
 }

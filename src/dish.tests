@@ -32,7 +32,7 @@ test "each room follows its own chemistry" {
 }
 
 test "a wall offers the food of the zone that it's beside" {
-  amounts = sow(two_rooms(41), [maze, Chemistry { ..maze, wall_food: 0.25 }], 1)
+  amounts = sowing.first_amounts(two_rooms(41), [maze, Chemistry { ..maze, wall_food: 0.25 }], 1)
   food_at_row_9 = amounts.values[2 * 9 * 41..]
   expect food_at_row_9[0] == 1.0 and food_at_row_9[40] == 0.25
 }
@@ -139,7 +139,7 @@ test "bands get no more seeds than a whole zone, whatever their sizes of spots" 
 
   // Seeds that are two and a half ridges apart cover under a fifth of the floor.
   sizes = List.filled_by(parts, part => Chemistry { ..spots, spread: 0.45 + 0.01 * F64(part) })
-  amounts = sow(Floor { plan }, sizes, seed)
+  amounts = sowing.first_amounts(Floor { plan }, sizes, seed)
   sown = amounts.coral().cells.count(coral => coral > 0.0)
   expect 90 * 90 / 20 < sown < 90 * 90 / 5
 }
