@@ -1,6 +1,7 @@
 // Finds where zones that grew together have spoiled each other's patterns.
 import math { pi }
 import ./chemistry { Chemistry, has_two_sizes_of_spots }
+import ./develop
 import ./distances
 import ./floor { Floor }
 import ./grid { Grid }
@@ -13,9 +14,21 @@ const bald_radius = 1.55
 // A worm has the area of this many spots, and is about three long. A dividing spot seldom has two.
 const least_worm = 2.2
 
+pub data Flaws { bald_cells: List<Size>, worms: List<List<Size>> }
+
+pub fn Flaws.find(floor: Floor, chemistries: [Chemistry], coral: Grid<F32>) -> Flaws {
+  ridges = coral.map(amount => amount > develop.ridge_level)
+  Flaws {
+    bald_cells: bald_cells(floor, chemistries, ridges),
+    worms: worms(floor, chemistries, ridges),
+  }
+}
+
+pub fn Flaws.is_empty(self) -> Bool { @bald_cells.is_empty() and @worms.is_empty() }
+
 // Returns the bald cells, barest first. A wide ridge has a wide groove, even in a finer zone, so
 // the width is the greater of the cell's and the ridge's.
-pub fn bald_cells(floor: Floor, chemistries: [Chemistry], ridges: Grid<Bool>) -> List<Size> {
+fn bald_cells(floor: Floor, chemistries: [Chemistry], ridges: Grid<Bool>) -> List<Size> {
   radii =
     floor.plan.cells.map(cell => cell.map(zone => bald_radius * chemistries[zone].width()) else 0.0)
   clear = distances_past(floor, ridges, _ => 0.0)
@@ -39,7 +52,7 @@ fn distances_past(floor: Floor, ridges: Grid<Bool>, reach: fn(Size) -> F64) -> L
 
 // Returns the cells of each ridge that lies wholly among spots, and is too large to be one. It
 // finds none unless there are two sizes of spots.
-pub fn worms(floor: Floor, chemistries: [Chemistry], ridges: Grid<Bool>) -> List<List<Size>> {
+fn worms(floor: Floor, chemistries: [Chemistry], ridges: Grid<Bool>) -> List<List<Size>> {
   var worms = List<List<Size>>()
   if not has_two_sizes_of_spots(chemistries) { return worms }
 
