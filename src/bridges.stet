@@ -1,6 +1,6 @@
 // Says which squares of a grid are side by side once the piece is joined.
 import ./grid { Grid }
-import ./seams { Edge, Seams, center_of }
+import ./seams { Boundary, Seams, center_of }
 
 // A square in the gap isn't part of the joined piece. `across` has the squares that each one meets
 // over a seam.
@@ -31,18 +31,18 @@ pub fn Bridges.link(edit self, a: Size, b: Size) {
   _ = @across.get_or_insert(b, []).push_unique(a)
 }
 
-// The last square of each row or column that runs into an edge, by its distance along the edge.
-fn rim(edge: Edge, gap: Grid<Bool>) -> List<(F64, Size)> {
-  is_upright = edge.inward.x.abs() >= edge.inward.y.abs()
-  toward = if is_upright { edge.inward.x } else { edge.inward.y }
+// The last square of each row or column that runs into a boundary, by its distance along it.
+fn rim(boundary: Boundary, gap: Grid<Bool>) -> List<(F64, Size)> {
+  is_upright = boundary.inward.x.abs() >= boundary.inward.y.abs()
+  toward = if is_upright { boundary.inward.x } else { boundary.inward.y }
   step = if toward > 0.0 { -1 } else { 1 }
   (dx, dy) = if is_upright { (step, 0) } else { (0, step) }
   var squares = List<(F64, Size)>()
   for y in 0..gap.height {
     for x in 0..gap.width {
       is_last = not gap.at(x, y) and gap.get(x + dx, y + dy) == true
-      if is_last and edge.is_just_inside(center_of(x, y), deepest_rim) {
-        squares.push((edge.distance_along(center_of(x, y)), y * gap.width + x))
+      if is_last and boundary.is_just_inside(center_of(x, y), deepest_rim) {
+        squares.push((boundary.distance_along(center_of(x, y)), y * gap.width + x))
       }
     }
   }

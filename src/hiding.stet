@@ -5,7 +5,7 @@
 // is laid just to each side of every edge, and cut back to where the zone shows.
 import vectors { vec2 }
 import ./design { Zone, has_bare_zone }
-import ./shape { Frame, Point, Shape, Span }
+import ./shape { Edge, Frame, Point, Shape, Span }
 
 // Two drawings of one arc can leave a sliver between them. No point of that is this far from both.
 const sliver_clearance = shape.tolerance / 2.0
@@ -37,11 +37,11 @@ pub fn has_room(outline: Shape, clearance: F64) -> Bool {
 }
 
 // Returns the ends of straight lines that run around all that shows of the bare zones.
-pub fn bare_edges(outline: Shape, zones: [Zone]) -> List<(Point, Point)> {
+pub fn bare_edges(outline: Shape, zones: [Zone]) -> List<Edge> {
   claim result.is_empty() or has_bare_zone(zones)
 
   rim = Border.of(outline)
-  var edges = List<(Point, Point)>(), covers = List<Frozen<Border>>()
+  var edges = List<Edge>(), covers = List<Frozen<Border>>()
   for zone in reverse zones {
     area = Border.of(zone.area else outline)
     if zone.wish is none {
@@ -143,8 +143,8 @@ fn View.each_bare_line<E>(self, visit: fn(Line) fails E) {
   clearance = @bare_clearance()
   @area.run.each_edge(
     _ => true,
-    (from, to) => {
-      var line = Line.between(from, to) else return
+    edge => {
+      var line = Line.on(edge) else return
       line.keep_in_view(@outline, @covers, 2.0 * clearance)
       if not line.parts.is_empty() { visit(line) }
     },
@@ -167,8 +167,8 @@ fn View.each_line_beside<E>(
     nearby = @covers.filter(cover => cover.run.disc.meets(border.run.disc))
     border.run.each_edge(
       disc => disc.meets(@area.run.disc),
-      (from, to) => {
-        edge = Line.between(from, to) else return
+      ((from, to)) => {
+        edge = Line.on((from, to)) else return
         for side in [1.0, -1.0] {
           away = edge.along.perpendicular().scale(side)
 
@@ -192,17 +192,17 @@ fn View.each_line_beside<E>(
 data Border { run: Run, is_round: Bool }
 
 fn Border.of(shape: Shape) -> Frozen<Border> {
-  var edges = List<(Point, Point)>()
-  shape.each_edge((from, to) => edges.push((from, to)))
+  var edges = List<Edge>()
+  shape.each_edge(edge => edges.push(edge))
   Frozen.of(Border { run: Run.of(edges), is_round: shape.is_round })
 }
 
 // A few edges, or else two shorter runs, so that most edges can be passed over without a look.
-data Run { disc: Disc, edges: List<(Point, Point)> = [], halves: List<Run> = [] }
+data Run { disc: Disc, edges: List<Edge> = [], halves: List<Run> = [] }
 
 const shortest_split = 16
 
-fn Run.of(edges: [(Point, Point)]) -> Run {
+fn Run.of(edges: [Edge]) -> Run {
   disc = Disc.around(edges)
   if edges.size < shortest_split { return Run { disc, edges } }
 
@@ -211,16 +211,16 @@ fn Run.of(edges: [(Point, Point)]) -> Run {
 }
 
 // Passes over each run whose disc isn't wanted.
-fn Run.each_edge<E>(self, is_wanted: fn(Disc) -> Bool, visit: fn(Point, Point) fails E) {
+fn Run.each_edge<E>(self, is_wanted: fn(Disc) -> Bool, visit: fn(Edge) fails E) {
   if not is_wanted(@disc) { return }
 
-  for (from, to) in @edges { visit(from, to) }
+  for edge in @edges { visit(edge) }
   for half in @halves { half.each_edge(is_wanted, visit) }
 }
 
 data Disc { center: Point, radius: F64 }
 
-fn Disc.around(edges: [(Point, Point)]) -> Disc {
+fn Disc.around(edges: [Edge]) -> Disc {
   var low = edges[0].0, high = edges[0].0, radius = 0.0
   for (from, to) in edges {
     (low, high) = (low.min(from).min(to), high.max(from).max(to))
@@ -245,15 +245,14 @@ data Line { start: Point, along: Point, parts: List<(F64, F64)> }
 type Side = inside | outside
 
 // Returns none if both ends are the same.
-fn Line.between(from: Point, to: Point) -> Line? {
+fn Line.on(edge: Edge) -> Line? {
+  (from, to) = edge
   Line { start: from, along: try (to - from).normalize(), parts: [(0.0, (to - from).length())] }
 }
 
 fn Line.point_at(self, distance: F64) -> Point { @start + @along.scale(distance) }
 
-fn Line.edges(self) -> List<(Point, Point)> {
-  @parts.map(((from, to)) => (@point_at(from), @point_at(to)))
-}
+fn Line.edges(self) -> List<Edge> { @parts.map(((from, to)) => (@point_at(from), @point_at(to))) }
 
 // Converts to the line's own axes: x is along it, and y is across it.
 fn Line.locate(self, point: Point) -> Point {
@@ -274,7 +273,7 @@ fn Line.keep(edit self, side: Side, border: Border, clearance: F64) {
     axes = Line { ..self, parts: [] }  // The parts change while this is in use.
     border.run.each_edge(
       disc => axes.locate(disc.center).y.abs() <= disc.radius + clearance,
-      (from, to) => {
+      ((from, to)) => {
         (a, b) = (@locate(from), @locate(to))
         if min(a.y, b.y) > clearance or max(a.y, b.y) < -clearance { return }
 

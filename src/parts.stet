@@ -63,7 +63,7 @@ data Side { edge: Edge, inward: Point }
 
 fn sides_of(area: Shape) -> List<Side> {
   var turning = 0.0
-  area.each_edge((from, to) => { turning += from.cross(to) })
+  area.each_edge(((from, to)) => { turning += from.cross(to) })
   area.straight_edges().map(((from, to)) => Side {
     edge: (from, to),
     inward: (to - from).perpendicular().scale(turning),

@@ -5,28 +5,29 @@ import ./joint { Joint }
 import ./shape { Fan, Frame, Point }
 
 // A piece is one page, except that a fan of over half a turn is cut down its middle into two. So a
-// page is just what's inside all of its edges, and what's beyond one of them is never part of it.
-// Each crossing of a page leads to the next page, or back to itself if it's the only one.
+// page is just what's inside all of its boundaries, and what's beyond one of them is never part of
+// it. Each crossing of a page leads to the next page, or back to itself if it's the only one.
 pub data Seams { pages: List<List<Crossing>> }
 
-pub data Crossing { exit: Edge, entry: Edge }
+pub data Crossing { exit: Boundary, entry: Boundary }
 
-// A straight line. A fan's edge is a ray, which stops at `start`.
-pub data Edge { start: Point, along: Point, inward: Point, is_ray: Bool }
+// One side of a page: a line with no ends, and the page on one side of it. A fan's is a ray, which
+// stops at `start`.
+pub data Boundary { start: Point, along: Point, inward: Point, is_ray: Bool }
 
 // A point as it's seen from a page, which it may be beyond.
 pub data Position { page: Size, point: Point }
 
-// A point that's no further inside an edge than this is over it, so that rounding can't leave one
-// on neither side.
+// A point that's no further inside a boundary than this is over it, so that rounding can't leave
+// one on neither side.
 const rounding = 1e-6
 
 pub fn Seams.of(joint: Joint, frame: Frame) -> Seams {
   (across, down) = (vec2(1.0, 0.0), vec2(0.0, 1.0))
   pages = match joint {
-    :cylinder(low, high) => [opposite_edges(low, high, across, frame)]
+    :cylinder(low, high) => [opposite_crossings(low, high, across, frame)]
     :tile(low, high) => [
-      opposite_edges(low, high, across, frame) + opposite_edges(low, high, down, frame),
+      opposite_crossings(low, high, across, frame) + opposite_crossings(low, high, down, frame),
     ]
     :bowl(fan) => fan_pages(fan, frame)
   }
@@ -34,10 +35,16 @@ pub fn Seams.of(joint: Joint, frame: Frame) -> Seams {
   Seams { pages }
 }
 
-fn opposite_edges(low: Point, high: Point, inward: Point, frame: Frame) -> List<Crossing> {
-  first = Edge { start: frame.locate(low), along: vec2(inward.y, inward.x), inward, is_ray: false }
+fn opposite_crossings(low: Point, high: Point, inward: Point, frame: Frame) -> List<Crossing> {
+  first = Boundary {
+    start: frame.locate(low),
+    along: vec2(inward.y, inward.x),
+    inward,
+    is_ray: false,
+  }
+
   start = frame.locate(low + (high - low).times(inward))
-  last = Edge { ..first, start, inward: inward.scale(-1.0) }
+  last = Boundary { ..first, start, inward: inward.scale(-1.0) }
   [Crossing { exit: first, entry: last }, Crossing { exit: last, entry: first }]
 }
 
@@ -57,22 +64,22 @@ fn fan_pages(fan: Fan, frame: Frame) -> List<List<Crossing>> {
 }
 
 // `side` is 1 if the inside is clockwise from the ray, and -1 if it's the other way.
-fn ray(start: Point, degrees: F64, side: F64) -> Edge {
+fn ray(start: Point, degrees: F64, side: F64) -> Boundary {
   (sin, cos) = (degrees.to_radians().sin(), degrees.to_radians().cos())
-  Edge { start, along: vec2(sin, -cos), inward: vec2(cos, sin).scale(side), is_ray: true }
+  Boundary { start, along: vec2(sin, -cos), inward: vec2(cos, sin).scale(side), is_ray: true }
 }
 
-// This is negative beyond the edge.
-pub fn Edge.depth(self, point: Point) -> F64 { @inward.dot(point - @start) }
+// This is negative beyond the boundary.
+pub fn Boundary.depth(self, point: Point) -> F64 { @inward.dot(point - @start) }
 
-pub fn Edge.distance_along(self, point: Point) -> F64 { @along.dot(point - @start) }
+pub fn Boundary.distance_along(self, point: Point) -> F64 { @along.dot(point - @start) }
 
-// Whether a point is beyond the edge, or less than `depth` inside it.
-pub fn Edge.is_near(self, point: Point, depth: F64) -> Bool {
+// Whether a point is beyond the boundary, or less than `depth` inside it.
+pub fn Boundary.is_near(self, point: Point, depth: F64) -> Bool {
   @depth(point) < depth and (not @is_ray or @distance_along(point) > 0.0)
 }
 
-pub fn Edge.is_just_inside(self, point: Point, depth: F64) -> Bool {
+pub fn Boundary.is_just_inside(self, point: Point, depth: F64) -> Bool {
   @depth(point) > 0.0 and @is_near(point, depth)
 }
 
@@ -105,7 +112,7 @@ pub fn Seams.locate(self, point: Point) -> Position {
   if @depth(first) >= @depth(last) { first } else { last }
 }
 
-// Carries a point over the edges that it's beyond, which are two at a tile's corner.
+// Carries a point over the boundaries that it's beyond, which are two at a tile's corner.
 pub fn Seams.carry(self, at: Position) -> Position {
   var landing = at
   for crossing in @pages[at.page] {
@@ -138,12 +145,12 @@ pub fn Seams.views(self, at: Position, reach: F64) -> List<Position> {
 pub fn Seams.square_near(self, at: Position, clearance: F64) -> (Int, Int) {
   var point = at.point
   for crossing in @pages[at.page] {
-    edge = crossing.exit
-    slant = edge.inward.x.abs() + edge.inward.y.abs()
+    exit = crossing.exit
+    slant = exit.inward.x.abs() + exit.inward.y.abs()
     least = clearance * slant + rounding
-    is_too_near = edge.is_near(point.map(each => each.round()), least)
-    if is_too_near and edge.depth(point) >= -rounding {
-      point = point + edge.inward.scale(least + 0.5 * slant - edge.depth(point))
+    is_too_near = exit.is_near(point.map(each => each.round()), least)
+    if is_too_near and exit.depth(point) >= -rounding {
+      point = point + exit.inward.scale(least + 0.5 * slant - exit.depth(point))
     }
   }
 

@@ -3,6 +3,8 @@ import vectors { vec2 }
 import ./grid { Grid }
 
 pub type Point = vectors.Vec2<F64>
+
+// A straight piece of a shape's border, from one corner to the next.
 pub type Edge = (Point, Point)
 
 // Closed loops of straight edges. A point is inside if an odd number of loops surround it.
@@ -75,7 +77,7 @@ pub fn Shape.drawn_along(self, wholes: [(Edge, Edge)]) -> Shape {
 // The edges that don't stand in for an arc or a curve.
 pub fn Shape.straight_edges(self) -> List<Edge> {
   var edges = List<Edge>()
-  @each_edge((from, to) => {
+  @each_edge(((from, to)) => {
     is_ray = @form is :fan(fan)
       and ((from - fan.center).length() - (to - fan.center).length()).abs() > 2.0 * tolerance
     if is_ray or not @is_round { edges.push((from, to)) }
@@ -148,13 +150,13 @@ fn edges_needed(swerve: F64) -> Int {
 // Returns the top left and bottom right corners of the box around the shape.
 pub fn Shape.bounds(self) -> (Point, Point) {
   var low = @loops[0][0], high = @loops[0][0]
-  @each_edge((corner, _) => { (low, high) = (low.min(corner), high.max(corner)) })
+  @each_edge(((corner, _)) => { (low, high) = (low.min(corner), high.max(corner)) })
   (low, high)
 }
 
-pub fn Shape.each_edge(self, visit: fn(Point, Point)) {
+pub fn Shape.each_edge(self, visit: fn(Edge)) {
   for corners in @loops {
-    for i, corner in corners { visit(corner, corners[(i + 1) % corners.size]) }
+    for i, corner in corners { visit((corner, corners[(i + 1) % corners.size])) }
   }
 }
 
@@ -172,7 +174,7 @@ pub data Span { start: Size, end: Size }
 // Returns the squares whose centers are inside the shape.
 pub fn Shape.spans(self, frame: Frame, width: Size, height: Size) -> List<Span> {
   var crossings = List.filled(height, List<F64>())
-  @each_edge((from, to) => {
+  @each_edge(((from, to)) => {
     (a, b) = (frame.locate(from), frame.locate(to))
     whole = @wholes.first_where(((part, _)) => part == (from, to))?.1 else (from, to)
     (start, end) = (frame.locate(whole.0), frame.locate(whole.1))
@@ -212,7 +214,7 @@ pub fn Shape.each_near_edge(
   height: Size,
   visit: fn(Size),
 ) {
-  @each_edge((from, to) => {
+  @each_edge(((from, to)) => {
     (a, b) = (frame.locate(from), frame.locate(to))
     (top, bottom) = (min(a.y, b.y), max(a.y, b.y))
     for y in first_from(top - reach, height)..first_from(bottom + reach, height) {

@@ -93,6 +93,6 @@ test "round shapes of any size are drawn within 0.002 mm of the true ones" (
 
 fn distance_to(shape: Shape, point: Point) -> F64 {
   var nearest = F64.infinity()
-  shape.each_edge((a, b) => { nearest = min(nearest, figure.distance_to_edge(a, b, point)) })
+  shape.each_edge(((a, b)) => { nearest = min(nearest, figure.distance_to_edge(a, b, point)) })
   nearest
 }

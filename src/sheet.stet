@@ -8,7 +8,7 @@ import ./grid { Grid }
 import ./hiding
 import ./joint { Joint }
 import ./seams { Seams, center_of }
-import ./shape { Frame, Point, Shape, Span, covers }
+import ./shape { Edge, Frame, Point, Shape, Span, covers }
 import ./trials { Microns }
 
 // A zone's number is its position in the design's `wishes`.
@@ -124,10 +124,10 @@ pub fn lay_out(design: Design) -> Sheet {
 
 // Whether a zone has a pixel within `reach` pixels of a joined edge.
 fn grows_near(seams: Seams, places: Grid<Place>, reach: F64) -> Bool {
-  edges = seams.on_outline().map(crossing => crossing.exit)
+  exits = seams.on_outline().map(crossing => crossing.exit)
   for at, place in places.cells {
     center = center_of(at % places.width, at / places.width)
-    if place is :zone(_) and edges.any(edge => edge.is_just_inside(center, reach)) { return true }
+    if place is :zone(_) and exits.any(exit => exit.is_just_inside(center, reach)) { return true }
   }
 
   false
@@ -148,7 +148,7 @@ fn widen_outside(edit places: Grid<Place>, outline: Shape, frame: Frame) {
   outline.paint_edge(frame, outline_clearance, edit places, (edit place) => { place = :outside })
 }
 
-fn widen_bare(edit places: Grid<Place>, edges: [(Point, Point)], frame: Frame) {
+fn widen_bare(edit places: Grid<Place>, edges: [Edge], frame: Frame) {
   claim places.width == old places.width and places.height == old places.height
   claim every i, was in old places.cells {
     places.cells[i] == was or (places.cells[i] is :bare and was is :zone(_) and edges.size > 0)
