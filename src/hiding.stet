@@ -4,14 +4,10 @@
 // Whatever shows of a zone is bounded by edges: its own, the outline's or a later zone's. So a line
 // is laid just to each side of every edge, and cut back to where the zone shows.
 import vectors { vec2 }
+import ./border { Border, clearance_among, sliver_clearance }
 import ./design { Zone, has_bare_zone }
+import ./line { Line }
 import ./shape { Edge, Frame, Point, Shape, Span }
-
-// Two drawings of one arc can leave a sliver between them. No point of that is this far from both.
-const sliver_clearance = shape.tolerance / 2.0
-
-// Straight edges that are meant to meet only miss by rounding.
-const rounding_clearance = 1e-7
 
 // From a point on a free edge, or in a square corner, this far is enough to get clear of the edges.
 const escape_length = 4.0 * sliver_clearance
@@ -108,19 +104,11 @@ fn last_to_close_in(point: Point, covers: [Frozen<Border>]) -> Size? {
   none
 }
 
-fn clearance_among(borders: [Frozen<Border>]) -> F64 {
-  if borders.any(border => border.is_round) { sliver_clearance } else { rounding_clearance }
-}
-
 // A zone's area, with all that may hide it. The lowest cover comes first.
 data View { area: Frozen<Border>, outline: Frozen<Border>, covers: List<Frozen<Border>> }
 
 fn View.of(area: Frozen<Border>, outline: Frozen<Border>, covers: [Frozen<Border>]) -> View {
-  View {
-    area,
-    outline,
-    covers: covers.filter(cover => cover.run.disc.meets(area.run.disc)).reversed(),
-  }
+  View { area, outline, covers: covers.filter(cover => cover.may_meet(area)).reversed() }
 }
 
 data Found {}
@@ -164,7 +152,7 @@ fn View.each_line_beside<E>(
 ) {
   offset = 1.5 * clearance
   for border in borders {
-    nearby = @covers.filter(cover => cover.run.disc.meets(border.run.disc))
+    nearby = @covers.filter(cover => cover.may_meet(border))
     border.run.each_edge(
       disc => disc.meets(@area.run.disc),
       ((from, to)) => {
@@ -187,114 +175,4 @@ fn View.each_line_beside<E>(
       },
     )
   }
-}
-
-data Border { run: Run, is_round: Bool }
-
-fn Border.of(shape: Shape) -> Frozen<Border> {
-  var edges = List<Edge>()
-  shape.each_edge(edge => edges.push(edge))
-  Frozen.of(Border { run: Run.of(edges), is_round: shape.is_round })
-}
-
-// A few edges, or else two shorter runs, so that most edges can be passed over without a look.
-data Run { disc: Disc, edges: List<Edge> = [], halves: List<Run> = [] }
-
-const shortest_split = 16
-
-fn Run.of(edges: [Edge]) -> Run {
-  disc = Disc.around(edges)
-  if edges.size < shortest_split { return Run { disc, edges } }
-
-  middle = edges.size / 2
-  Run { disc, halves: [Run.of(edges[..middle]), Run.of(edges[middle..])] }
-}
-
-// Passes over each run whose disc isn't wanted.
-fn Run.each_edge<E>(self, is_wanted: fn(Disc) -> Bool, visit: fn(Edge) fails E) {
-  if not is_wanted(@disc) { return }
-
-  for edge in @edges { visit(edge) }
-  for half in @halves { half.each_edge(is_wanted, visit) }
-}
-
-data Disc { center: Point, radius: F64 }
-
-fn Disc.around(edges: [Edge]) -> Disc {
-  var low = edges[0].0, high = edges[0].0, radius = 0.0
-  for (from, to) in edges {
-    (low, high) = (low.min(from).min(to), high.max(from).max(to))
-  }
-
-  center = low.mix(high, 0.5)
-  for (from, to) in edges {
-    radius = max(radius, max((from - center).length(), (to - center).length()))
-  }
-
-  // Shapes that all but touch count as meeting.
-  Disc { center, radius: radius + 2.0 * shape.tolerance }
-}
-
-fn Disc.meets(self, other: Disc) -> Bool {
-  (other.center - @center).length() <= @radius + other.radius
-}
-
-// Stretches of a straight line, in order, each by its two distances from `start`.
-data Line { start: Point, along: Point, parts: List<(F64, F64)> }
-
-type Side = inside | outside
-
-// Returns none if both ends are the same.
-fn Line.on(edge: Edge) -> Line? {
-  (from, to) = edge
-  Line { start: from, along: try (to - from).normalize(), parts: [(0.0, (to - from).length())] }
-}
-
-fn Line.point_at(self, distance: F64) -> Point { @start + @along.scale(distance) }
-
-fn Line.edges(self) -> List<Edge> { @parts.map(((from, to)) => (@point_at(from), @point_at(to))) }
-
-// Converts to the line's own axes: x is along it, and y is across it.
-fn Line.locate(self, point: Point) -> Point {
-  vec2(@along.dot(point - @start), @along.cross(point - @start))
-}
-
-fn Line.keep_in_view(edit self, outline: Border, covers: [Frozen<Border>], clearance: F64) {
-  for cover in covers { @keep(:outside, cover, clearance) }
-  @keep(:inside, outline, clearance)
-}
-
-// Keeps only what's on one side of a border, and is `clearance` from it, both along and across.
-fn Line.keep(edit self, side: Side, border: Border, clearance: F64) {
-  if @parts.is_empty() { return }
-
-  var crossings: List<F64> = if side is :inside { [-F64.infinity(), F64.infinity()] } else { [] }
-  if @passes_near(border.run.disc, clearance) {
-    axes = Line { ..self, parts: [] }  // The parts change while this is in use.
-    border.run.each_edge(
-      disc => axes.locate(disc.center).y.abs() <= disc.radius + clearance,
-      ((from, to)) => {
-        (a, b) = (@locate(from), @locate(to))
-        if min(a.y, b.y) > clearance or max(a.y, b.y) < -clearance { return }
-
-        if (a.y > 0.0) != (b.y > 0.0) { crossings.push(shape.x_at(a, b, 0.0)) }
-        (left, right) = shape.extent_near(a, b, 0.0, clearance)
-        @remove(left, right)
-      },
-    )
-  }
-
-  for ends in crossings.sorted_by(x => x).chunks(2) { @remove(ends[0], ends[1]) }
-}
-
-fn Line.passes_near(self, disc: Disc, clearance: F64) -> Bool {
-  (center, reach) = (@locate(disc.center), disc.radius + clearance)
-  center.y.abs() <= reach and @parts.any(((from, to)) => from - reach <= center.x <= to + reach)
-}
-
-fn Line.remove(edit self, left: F64, right: F64) {
-  if @parts.all(((from, to)) => to <= left or right <= from) { return }
-
-  @parts = @parts.flat_map(((from, to)) => [(from, min(to, left)), (max(from, right), to)])
-  @parts.retain(((from, to)) => from < to)
 }
