@@ -1,12 +1,13 @@
 // Lays a design out on two grids: coarse cells for the chemicals, and fine pixels for the pictures.
 import math { pi }
 import vectors { vec2 }
+import ./bare
 import ./bridges { Bridges }
 import ./design { Design, Mistake, Zone, growing_count, has_bare_zone }
 import ./floor { Floor, Plan }
 import ./grid { Grid }
-import ./hiding
 import ./joint { Joint }
+import ./meeting
 import ./seams { Seams, center_of }
 import ./shape { Edge, Frame, Point, Shape, Span, covers }
 import ./trials { Microns }
@@ -104,7 +105,7 @@ pub fn lay_out(design: Design) -> Sheet {
   pixel_frame = Frame { origin, pitch: millimeters(pixel) }
   var places = paint(design, pixel_frame, width, height)
   widen_outside(edit places, design.outline, pixel_frame)
-  widen_bare(edit places, hiding.bare_edges(design.outline, design.zones), pixel_frame)
+  widen_bare(edit places, bare.edges(design.outline, design.zones), pixel_frame)
   if places.cells.all(place => place is :outside) { refuse(no_room) }
 
   cell_frame = Frame { origin, pitch: millimeters(cell) }
@@ -213,7 +214,7 @@ fn paint(design: Design, frame: Frame, width: Size, height: Size) -> Grid<Place>
 
 // The squares that each zone covers, whether it's on top there or not.
 fn areas_of(design: Design, frame: Frame, width: Size, height: Size) -> List<List<Span>> {
-  run_ons = hiding.run_ons(design.zones, frame, width, height)
+  run_ons = meeting.run_ons(design.zones, frame, width, height)
   List.filled_by(design.zones.size, i => {
     (design.zones[i].area else design.outline).spans(frame, width, height) + run_ons[i]
   })
