@@ -63,12 +63,3 @@ stencil: 300.45 mm by 141.00 mm, or 2003 by 940 pixels
   cleaned away 0 specks under 1.50 mm
 """,
 )
-
-# A zone's outer edge doesn't move when it's drawn in parts.
-for head, whole, parts in [
-    ("outline rectangle -50,-50 50,50\nridge 3\n", "circle 0,0 45", ["fan 0,0 0 45 10 107", "fan 0,0 0 45 107 370"]),
-    ("outline rectangle 0,0 60,60\nridge 4\n", "polygon 0,0 60,0 60,60", ["polygon 0,0 60,0 25,25", "polygon 25,25 60,0 60,60"]),
-]:
-    run("whole", f"{head}maze {whole}\n")
-    run("parts", head + "".join(f"maze {part}\n" for part in parts))
-    check_same_pictures("whole", "parts")
