@@ -112,12 +112,11 @@ fn grow_ridges(sheet: Sheet, chemistries: [Chemistry], seed: Int) -> Grid<Bool> 
   develop.ridges(coral, blended.floor.seams, width, height, scale)
 }
 
-// Padding can reach bare surface and leave new specks, so the stencil is cut again.
 fn pad(take unpadded: Stencil, amount: Microns, sheet: Sheet) -> Stencil {
   if amount < sheet.pixel { return unpadded }
 
   ridges = padding.spread(unpadded.ridges, F64(amount) / F64(sheet.pixel), sheet.joined?.seams)
-  stencil.cut(ridges, sheet.places, sheet.smallest_patch, sheet.joined?.bridges, unpadded)
+  unpadded.recut(ridges, sheet.places, sheet.smallest_patch, sheet.joined?.bridges)
 }
 
 // Zones with the same wish share their trials.

@@ -58,14 +58,8 @@ test "any picture ends with no specks and keeps to its zones, and a clean one is
 }
 
 // A cylinder whose first and last columns are the gap, or else a tile, whose whole border is.
-fn joined_cut(
-  grown: Grid<Bool>,
-  allowed: Grid<Bool>,
-  is_tile: Bool,
-  smallest_patch: Size,
-  unpadded: Stencil? = none,
-) -> Stencil {
-  (width, height) = (grown.width, grown.height)
+fn joined_piece(allowed: Grid<Bool>, is_tile: Bool) -> (Grid<Place>, Bridges) {
+  (width, height) = (allowed.width, allowed.height)
   places = Grid.filled_by(width, height, (x, y) => {
     is_inside = 0 < x < width - 1 and 0 < y < height - 1
     if is_inside { zones_at(allowed).at(x, y) } else { Place.outside }
@@ -81,7 +75,17 @@ fn joined_cut(
     for x in 1..width - 1 { bridges.link(width + x, (height - 2) * width + x) }
   }
 
-  cut(grown, places, smallest_patch, bridges, unpadded)
+  (places, bridges)
+}
+
+fn joined_cut(
+  grown: Grid<Bool>,
+  allowed: Grid<Bool>,
+  is_tile: Bool,
+  smallest_patch: Size,
+) -> Stencil {
+  (places, bridges) = joined_piece(allowed, is_tile)
+  cut(grown, places, smallest_patch, bridges)
 }
 
 fn cleaned_mug(rows: Str, smallest_patch: Size) -> Stencil {
@@ -197,7 +201,7 @@ test "the hole in a fan of a full turn is widened if it's a speck once the hairl
 test "a scrap of groove that padding leaves is filled, and counted with the earlier specks" {
   unpadded = cleaned("####### #.#...# #######", 3)
   places = unpadded.ridges.map(_ => Place.zone(0))
-  stencil = cut(picture("####### ####.## #######"), places, 3, none, unpadded)
+  stencil = unpadded.recut(picture("####### ####.## #######"), places, 3)
   expect stencil.ridges == Grid.filled(7, 3, true)
   expect (unpadded.specks, stencil.specks) == (1, 2)
 }
@@ -205,14 +209,14 @@ test "a scrap of groove that padding leaves is filled, and counted with the earl
 test "a bare spot that padding closes in on is widened along its groove, and not into a ridge" {
   places = zones_at(picture("####### ###.### #######"))
   unpadded = cut(picture("####### #.....# #######"), places, 3)
-  expect cut(Grid.filled(7, 3, true), places, 3, none, unpadded).ridges
+  expect unpadded.recut(Grid.filled(7, 3, true), places, 3).ridges
     == picture("####### ##...## #######")
 }
 
 test "a speck of padding beyond a bare line is erased" {
   places = zones_at(picture("##.### ##.###"))
   unpadded = cut(picture("##.... ##...."), places, 3)
-  expect cut(picture("####.. ####.."), places, 3, none, unpadded).ridges == unpadded.ridges
+  expect unpadded.recut(picture("####.. ####.."), places, 3).ridges == unpadded.ridges
 }
 
 test "whatever is added to a stencil, its ridges stay and it has no specks, flat or joined" (
@@ -225,11 +229,12 @@ test "whatever is added to a stencil, its ridges stay and it has no specks, flat
   set_time_limit(120s)
   allowed = Grid.filled_by(10, 9, (x, y) => not bare.any(at => at % 90 == y * 10 + x))
   grown = Grid.filled_by(10, 9, (x, y) => not is_blank[y * 10 + x])
+  (places, bridges) = joined_piece(allowed, is_tile)
   for smallest_patch in [size / 3, size / 12] {
     flat = cut(grown, zones_at(allowed), smallest_patch)
-    joined = joined_cut(grown, allowed, is_tile, smallest_patch)
-    flat_padded = cut(with_more(flat, left_white), zones_at(allowed), smallest_patch, none, flat)
-    padded = joined_cut(with_more(joined, left_white), allowed, is_tile, smallest_patch, joined)
+    joined = cut(grown, places, smallest_patch, bridges)
+    flat_padded = flat.recut(with_more(flat, left_white), zones_at(allowed), smallest_patch)
+    padded = joined.recut(with_more(joined, left_white), places, smallest_patch, bridges)
     for (before, after) in [(flat.ridges, flat_padded.ridges), (joined.ridges, padded.ridges)] {
       expect least_patch(after) >= smallest_patch
       for i, is_ridge in after.cells {
