@@ -3,10 +3,11 @@ import vectors { vec2 }
 import ./gauge { Pattern }
 import ./hiding
 import ./joint { Joining, Joint }
+import ./lengths { Microns, from_millimeters, millimeters }
 import ./parts
 import ./sheet
 import ./shape { Point, Shape }
-import ./trials { Look, Microns }
+import ./trials { Look }
 
 // Later zones lie on top of earlier ones. `speck` is the diameter of the smallest allowed dot,
 // and `pad` is how far each side of a ridge spreads. A zone that can't be seen counts toward none
@@ -100,7 +101,7 @@ pub fn parse(text: Str) -> Design {
 
 fn finish_pad(pad: PadLine, narrowest_ridge: Microns) -> Microns {
   if 2 * pad.amount > narrowest_ridge {
-    most = sheet.millimeters(narrowest_ridge / 2)
+    most = millimeters(narrowest_ridge / 2)
     fail Mistake {
       line: pad.line,
       message: "the padding can be at most half of the narrowest ridge, which allows {most} mm",
@@ -116,7 +117,7 @@ fn finish_joint(join: JoinLine, outline: Shape, widest_ridge: Microns) -> Joint 
     message: "`join sides` needs a rectangle or a fan as its outline, and `join all` a rectangle",
   }
 
-  needed = F64(min_ridges_between_seams) * sheet.millimeters(widest_ridge)
+  needed = F64(min_ridges_between_seams) * millimeters(widest_ridge)
   if joint.least_span() < needed - rounding {
     fail Mistake {
       line: join.line,
@@ -130,9 +131,7 @@ fn finish_joint(join: JoinLine, outline: Shape, widest_ridge: Microns) -> Joint 
 fn why_nothing_grows(outline: Shape, hidden: [(Int, Look)]) -> Text {
   widest = hidden.map(((_, wish)) => wish.width).max()
     else return "nothing grows: add a line such as `maze everywhere`"
-  if not hiding.has_room(outline, sheet.millimeters(sheet.pixel_for(widest))) {
-    return sheet.no_room
-  }
+  if not hiding.has_room(outline, millimeters(sheet.pixel_for(widest))) { return sheet.no_room }
 
   "nothing grows: every maze and spots zone is outside the outline, under later zones or too small to show"
 }
@@ -155,7 +154,7 @@ fn Draft.read(edit self, words: [Str], line: Int) {
     set_once(edit @ridge, read_ridge(rest), keyword)
   } else if keyword == "speck" {
     [size] = rest else fail BadLine { message: "expected `speck SIZE`" }
-    set_once(edit @speck, trials.microns(read_length(size, 0.0), 1000.0), keyword)
+    set_once(edit @speck, from_millimeters(read_length(size, 0.0)), keyword)
   } else if keyword == "pad" {
     set_once(edit @pad, PadLine { line, amount: read_pad(rest) }, keyword)
   } else if keyword == "bare" {
@@ -188,12 +187,12 @@ fn read_joining(words: [Str]) -> Joining {
 
 fn read_ridge(words: [Str]) -> Microns {
   [width] = words else fail BadLine { message: "expected `ridge WIDTH`" }
-  trials.microns(read_length(width, min_ridge_millimeters), 1000.0)
+  from_millimeters(read_length(width, min_ridge_millimeters))
 }
 
 fn read_pad(words: [Str]) -> Microns {
   if words is [word] and word.to_float() is some(amount) and 0.0 <= amount <= max_millimeters {
-    return trials.microns(amount, 1000.0)
+    return from_millimeters(amount)
   }
 
   fail BadLine { message: "expected `pad AMOUNT`, from 0 to half of the narrowest ridge" }

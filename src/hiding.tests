@@ -1,8 +1,9 @@
 import math
 import ./design
 import ./figure { Angle, Coordinate, Corner, Figure, Length, Sweep }
+import ./lengths { Microns }
 import ./sheet { Sheet }
-import ./trials { Look, Microns }
+import ./trials { Look }
 
 // All that the pictures and the other zones' reports come from.
 type Outcome =

@@ -6,11 +6,12 @@ import ./develop
 import ./dish
 import ./gauge
 import ./grid { Grid }
+import ./lengths { Microns, microns }
 import ./padding
 import ./patches
 import ./sheet { Place, Sheet }
 import ./stencil { Stencil }
-import ./trials { Choice, Look, Microns }
+import ./trials { Choice, Look }
 
 pub data Piece { stencil: Stencil, zones: List<GrownZone> }
 
@@ -61,7 +62,7 @@ pub fn make(design: Design, sheet: Sheet, seed: Int) -> Piece {
   // Each zone's width is measured on its own part of the finished stencil, hit or miss.
   claim every number, zone in result.zones {
     match gauge.width_of_zone(result.stencil.ridges, sheet.places, sheet.joined?.seams, number) {
-      some(pixels) => zone.measured == trials.microns(pixels, F64(sheet.pixel))
+      some(pixels) => zone.measured == microns(pixels, F64(sheet.pixel))
       none => zone.measured is none
     }
   }
@@ -98,7 +99,7 @@ pub fn make(design: Design, sheet: Sheet, seed: Int) -> Piece {
     has_ridges: has_ridges[number],
     is_solid: not has_grooves[number]
       and exceeds_square(sizes[number], sheet.pixel, wishes[number].1.width + 2 * design.pad),
-    measured: widths[number].map(pixels => trials.microns(pixels, F64(sheet.pixel))),
+    measured: widths[number].map(pixels => microns(pixels, F64(sheet.pixel))),
   })
 
   Piece { stencil: cut, zones }

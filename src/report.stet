@@ -2,10 +2,10 @@
 import math { pi }
 import ./design { Design }
 import ./joint { Joint }
+import ./lengths { Microns, millimeters }
 import ./piece { GrownZone, Piece }
-import ./sheet { millimeters }
 import ./stencil { Stencil }
-import ./trials { Look, Microns, Trial }
+import ./trials { Look, Trial }
 
 // A width that's further than this from the wish, with its padding, is called a miss.
 const tolerance_percent = 10

@@ -1,5 +1,6 @@
 import ./chemistry { Chemistry }
 import ./grid { Grid }
+import ./sheet
 import ./stencil as cutting
 import ./trials { Choice }
 

@@ -7,10 +7,10 @@ import ./design { Design, Mistake, Zone, growing_count, has_bare_zone }
 import ./floor { Floor, Plan }
 import ./grid { Grid }
 import ./joint { Joint }
+import ./lengths { Microns, millimeters }
 import ./meeting
 import ./seams { Seams, center_of }
 import ./shape { Edge, Frame, Point, Shape, Span, covers }
-import ./trials { Microns }
 
 // A zone's number is its position in the design's `wishes`.
 pub type Place = outside | bare | zone(u32)
@@ -163,8 +163,6 @@ fn widen_bare(edit places: Grid<Place>, edges: [Edge], frame: Frame) {
 }
 
 pub fn pixel_for(ridge: Microns) -> Microns { min(ridge / pixels_per_ridge, coarsest_pixel) }
-
-pub fn millimeters(length: Microns) -> F64 { F64(length) / 1000.0 }
 
 fn refuse(message: Text) { fail Mistake { line: none, message } }
 

@@ -1,7 +1,6 @@
 // Writes the stencil as outlines at true size, for a printer or a cutting machine.
 import ./grid { Grid }
-import ./sheet { millimeters }
-import ./trials { Microns }
+import ./lengths { Microns, millimeters }
 
 // One side of a ridge's pixel that faces a blank one. (out_x, out_y) is the step to the blank one.
 data Side { x: Int, y: Int, out_x: Int, out_y: Int }

@@ -6,10 +6,8 @@ import ./dish
 import ./floor { Floor, Plan }
 import ./gauge { Pattern }
 import ./grid { Grid }
+import ./lengths { Microns, microns }
 import ./sheet { Place }
-
-// Widths are whole thousandths of a millimeter, so that they compare exactly.
-pub type Microns = Int where 0 <= it <= 1_000_000_000_000
 
 // What an artist asks for, or what a trial grew.
 pub data Look { pattern: Pattern, width: Microns }
@@ -140,11 +138,6 @@ fn adjusted(trial: Trial, wish: Look) -> Chemistry? {
   if spread == trial.chemistry.spread { return none }
 
   Chemistry { ..trial.chemistry, spread }
-}
-
-// Converts a length that's counted in units of `unit` microns.
-pub fn microns(width: F64, unit: F64) -> Microns {
-  (width * unit).round().to_int(0, 1_000_000_000_000) else panic("a ridge fits on its sheet")
 }
 
 fn grow_patch(chemistry: Chemistry, cell: Microns) -> Trial {
