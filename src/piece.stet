@@ -7,24 +7,17 @@ import ./dish
 import ./gauge
 import ./grid { Grid }
 import ./lengths { Microns, microns }
+import ./outcomes { Outcome }
 import ./padding
 import ./patches
-import ./sheet { Place, Sheet }
+import ./sheet { Sheet }
 import ./stencil { Stencil }
 import ./trials { Choice, Look }
 
 pub data Piece { stencil: Stencil, zones: List<GrownZone> }
 
-// `has_ridges` is true if any of its pixels is black. `is_solid` is true if all are, and they cover
-// more than a square whose side is its padded wish. `measured` is the width of its ridges on the
-// stencil, or none if no reading starts in it.
-pub data GrownZone {
-  line: Int,
-  choice: Choice,
-  has_ridges: Bool,
-  is_solid: Bool,
-  measured: Microns?,
-}
+// `padded_wish` is the width that it should have on the stencil: its wish plus twice the padding.
+pub data GrownZone { line: Int, choice: Choice, padded_wish: Microns, outcome: Outcome }
 
 pub fn make(design: Design, sheet: Sheet, seed: Int) -> Piece {
   // Each wish has one zone, in order, whose trials were grown for that wish at this sheet's scale.
@@ -33,6 +26,7 @@ pub fn make(design: Design, sheet: Sheet, seed: Int) -> Piece {
     (line, wish) = design.wishes()[number]
     zone.line == line
       and zone.choice.wish == wish
+      and zone.padded_wish == wish.width + 2 * design.pad
       and identical(zone.choice, trials.choose(wish, sheet.cell))
   }
 
@@ -59,47 +53,31 @@ pub fn make(design: Design, sheet: Sheet, seed: Int) -> Piece {
     patches.has_no_specks(result.stencil.ridges, sheet.smallest_patch, sheet.joined?.bridges)
   }
 
-  // Each zone's width is measured on its own part of the finished stencil, hit or miss.
+  // Each zone's width is measured on its own part of the finished stencil, hit or miss. If it has
+  // none, the reason is true of its own pixels.
   claim every number, zone in result.zones {
     match gauge.width_of_zone(result.stencil.ridges, sheet.places, sheet.joined?.seams, number) {
-      some(pixels) => zone.measured == microns(pixels, F64(sheet.pixel))
-      none => zone.measured is none
+      some(pixels) => zone.outcome == :measured(microns(pixels, F64(sheet.pixel)))
+      none => outcomes.is_true_reason(
+        zone.outcome, result.stencil.ridges.cells, sheet, number, zone.padded_wish,
+      )
     }
-  }
-
-  // A zone is said to have ridges just if it has a black pixel.
-  claim every number, zone in result.zones {
-    zone.has_ridges == has_color_in(true, result.stencil.ridges.cells, sheet.places.cells, number)
-  }
-
-  // It's called solid just if it has no white pixel, and is larger than a square of its padded
-  // wish.
-  claim every number, zone in result.zones {
-    side = zone.choice.wish.width + 2 * design.pad
-    zone.is_solid
-      == (not has_color_in(false, result.stencil.ridges.cells, sheet.places.cells, number)
-        and pixels_in(sheet.places.cells, number) * sheet.pixel * sheet.pixel > side * side)
   }
 
   wishes = design.wishes()
   choices = choose_each(wishes, sheet.cell)
 
-  places = sheet.places
   ridges = grow_ridges(sheet, choices.map(choice => choice.trial().chemistry), seed)
-  unpadded = stencil.cut(ridges, places, sheet.smallest_patch, sheet.joined?.bridges)
+  unpadded = stencil.cut(ridges, sheet.places, sheet.smallest_patch, sheet.joined?.bridges)
   cut = pad(unpadded, design.pad, sheet)
 
-  widths = gauge.widths(cut.ridges, places, wishes.size, sheet.joined?.seams)
-  has_ridges = zones_with_color(true, cut.ridges.cells, places.cells, wishes.size)
-  has_grooves = zones_with_color(false, cut.ridges.cells, places.cells, wishes.size)
-  sizes = zone_sizes(places.cells, wishes.size)
+  padded_wishes: List<Microns> = wishes.map(((_, wish)) => wish.width + 2 * design.pad)
+  found = outcomes.of_zones(cut.ridges, sheet, padded_wishes)
   zones = List.filled_by(wishes.size, number => GrownZone {
     line: wishes[number].0,
     choice: choices[number],
-    has_ridges: has_ridges[number],
-    is_solid: not has_grooves[number]
-      and exceeds_square(sizes[number], sheet.pixel, wishes[number].1.width + 2 * design.pad),
-    measured: widths[number].map(pixels => microns(pixels, F64(sheet.pixel))),
+    padded_wish: padded_wishes[number],
+    outcome: found[number],
   })
 
   Piece { stencil: cut, zones }
@@ -133,46 +111,4 @@ fn choose_each(wishes: [(Int, Look)], cell: Microns) -> List<Choice> {
   }
 
   choices
-}
-
-fn exceeds_square(pixels: Size, pixel: Microns, side: Int) -> Bool {
-  pixels * pixel * pixel > side * side
-}
-
-// Whether each zone has a pixel of one color, where true is black.
-fn zones_with_color(color: Bool, ridges: [Bool], places: [Place], zones: Size) -> List<Bool> {
-  require ridges.size == places.size
-  claim result.size == zones
-  claim every number in 0..zones {
-    result[number] == has_color_in(color, ridges, places, number)
-  }
-
-  var has_color = List.filled(zones, false)
-  for at, place in places {
-    if ridges[at] == color and place is :zone(number) { has_color[number] = true }
-  }
-
-  has_color
-}
-
-spec fn has_color_in(color: Bool, ridges: [Bool], places: [Place], number: Int) -> Bool {
-  any at, place in places {
-    ridges.get(at) == color and place is :zone(each) and each == number
-  }
-}
-
-fn zone_sizes(places: [Place], zones: Size) -> List<Size> {
-  claim result.size == zones
-  claim every number in 0..zones { result[number] == pixels_in(places, number) }
-
-  var sizes = List<Size>.filled(zones, 0)
-  for place in places {
-    if place is :zone(number) { sizes[number] += 1 }
-  }
-
-  sizes
-}
-
-spec fn pixels_in(places: [Place], number: Int) -> Int {
-  places.count(place => place is :zone(each) and each == number)
 }

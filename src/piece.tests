@@ -15,8 +15,8 @@ test "each zone is grown with its closest trial, and comes out near its wish" {
   laid_out = sheet.lay_out(wanted)
   piece = make(wanted, laid_out, 7)
   [maze, spots] = piece.zones else panic("two zones show")
-  expect maze.measured is some(width) and 1800 <= width <= 2200
-  expect spots.measured is some(width) and 2160 <= width <= 2640
+  expect maze.outcome is :measured(width) and 1800 <= width <= 2200
+  expect spots.outcome is :measured(width) and 2160 <= width <= 2640
   expect wanted.hidden == [(4, Look { pattern: :maze, width: 2000 })]
 
   // Pick the trials again by hand, and see that they grow this very stencil.
@@ -41,7 +41,7 @@ test "the width is measured after specks are cleaned away, and isn't taken from 
   wanted = design.parse("outline circle 0,0 10\nspots everywhere ridge 2\nspeck 5")
   piece = make(wanted, sheet.lay_out(wanted), 1)
   expect piece.zones[0].choice.trial().grown is not none
-  expect piece.zones[0].measured is none and piece.stencil.specks > 0
+  expect piece.zones[0].outcome is :no_ridges and piece.stencil.specks > 0
 }
 
 test "every pane of a lattice grows, though bare bars cut it off from the rest" {

@@ -13,11 +13,11 @@ const tolerance_percent = 10
 pub fn whole(wanted: Design, made: Piece, pixel: Microns, lists_trials: Bool) -> Text {
   // It starts with every zone's entry, in order.
   claim result.bytes.starts_with(
-    entries(made, wanted.hidden, wanted.pad, lists_trials).flat_map(entry => entry.text.bytes)
+    entries(made, wanted.hidden, lists_trials).flat_map(entry => entry.text.bytes)
   )
 
   var text = ""
-  for entry in entries(made, wanted.hidden, wanted.pad, lists_trials) { text.add(entry.text) }
+  for entry in entries(made, wanted.hidden, lists_trials) { text.add(entry.text) }
   text.add(stencil(made.stencil, pixel, wanted.speck))
   if wanted.joint is some(joint) { text.add("joined: {joined_piece(joint)}\n") }
   text
@@ -25,11 +25,11 @@ pub fn whole(wanted: Design, made: Piece, pixel: Microns, lists_trials: Bool) ->
 
 data Entry { line: Int, text: Text }
 
-fn entries(made: Piece, hidden: [(Int, Look)], pad: Microns, lists_trials: Bool) -> List<Entry> {
+fn entries(made: Piece, hidden: [(Int, Look)], lists_trials: Bool) -> List<Entry> {
   // Each zone has one, whether it was grown or is hidden, and they're in the order of their lines.
   claim result.size == made.zones.size + hidden.size
   claim every grown in made.zones {
-    result.has(Entry { line: grown.line, text: zone(grown, pad, lists_trials) })
+    result.has(Entry { line: grown.line, text: zone(grown, lists_trials) })
   }
 
   claim every i in 0..hidden.size {
@@ -39,7 +39,7 @@ fn entries(made: Piece, hidden: [(Int, Look)], pad: Microns, lists_trials: Bool)
 
   claim every i in 1..result.size { result[i - 1].line <= result[i].line }
 
-  shown = made.zones.map(grown => Entry { line: grown.line, text: zone(grown, pad, lists_trials) })
+  shown = made.zones.map(grown => Entry { line: grown.line, text: zone(grown, lists_trials) })
   unseen = hidden.map(((line, wish)) => Entry { line, text: hidden_zone(line, wish) })
   (shown + unseen).sorted_by(entry => entry.line)
 }
@@ -52,21 +52,25 @@ fn heading(line: Int, wish: Look) -> Text {
   "line {line}, {wish.pattern.name}: asked for {length(wish.width)}, "
 }
 
-fn zone(grown: GrownZone, pad: Microns, lists_trials: Bool) -> Text {
+fn zone(grown: GrownZone, lists_trials: Bool) -> Text {
   // A width that was measured is told, however far it is from the wish.
-  claim if grown.measured is some(measured) {
+  claim if grown.outcome is :measured(measured) {
     wish = grown.choice.wish
-    padded = if pad == 0 { "" } else { "padded to {length(wish.width + 2 * pad)}, " }
+    padded = if grown.padded_wish == wish.width {
+      ""
+    } else {
+      "padded to {length(grown.padded_wish)}, "
+    }
+
     result.starts_with(
       "line {grown.line}, {wish.pattern.name}: asked for {length(wish.width)}, {padded}measured {length(measured)}"
     )
   }
 
   choice = grown.choice
-  wished = choice.wish.width + 2 * pad
   var text = heading(grown.line, choice.wish)
-  if pad > 0 { text.add("padded to {length(wished)}, ") }
-  text.add("{outcome(grown, wished)}\n")
+  if grown.padded_wish != choice.wish.width { text.add("padded to {length(grown.padded_wish)}, ") }
+  text.add("{outcome(grown)}\n")
   for i, trial in choice.trials {
     if i != choice.chosen and not lists_trials { continue }
 
@@ -103,14 +107,16 @@ fn length(microns: Microns) -> Text { in_mm(millimeters(microns)) }
 
 fn in_mm(size: F64) -> Text { "{size.to_fixed(2)} mm" }
 
-fn outcome(grown: GrownZone, wished: Microns) -> Text {
-  measured = grown.measured else {
-    if grown.is_solid { return "missed: it's solid ridge, with no grooves" }
-    if grown.has_ridges { return "missed: it's too small to measure" }
-
-    return "missed: no ridges are left to measure"
+fn outcome(grown: GrownZone) -> Text {
+  match grown.outcome {
+    :measured(width) => hit_or_miss(width, grown.padded_wish)
+    :solid => "missed: it's solid ridge, with no grooves"
+    :too_small => "missed: it's too small to measure"
+    :no_ridges => "missed: no ridges are left to measure"
   }
+}
 
+fn hit_or_miss(measured: Microns, wished: Microns) -> Text {
   off = (measured - wished).abs()
   if off * 100 <= wished * tolerance_percent { return "measured {length(measured)}" }
 

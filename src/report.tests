@@ -1,32 +1,34 @@
 import ./chemistry { Chemistry }
 import ./grid { Grid }
+import ./outcomes { Outcome }
 import ./sheet
 import ./stencil as cutting
 import ./trials { Choice }
 
-fn grown_at(measured: Microns?) -> GrownZone {
+fn grown_at(measured: Microns?, padded_wish: Microns = 3000) -> GrownZone {
   chemistry = Chemistry { pattern: :maze, feed: 0.037, kill: 0.06, spread: 0.5, wall_food: 1.0 }
   tried = [
     Trial { chemistry, grown: none },
     Trial { chemistry, grown: Look { pattern: :maze, width: 2950 } },
   ]
   choice = Choice.among(tried, Look { pattern: :maze, width: 3000 })
-  GrownZone { line: 4, choice, has_ridges: measured is not none, is_solid: false, measured }
+  found: Outcome = if measured is some(width) { :measured(width) } else { :no_ridges }
+  GrownZone { line: 4, choice, padded_wish, outcome: found }
 }
 
 test "a zone shows its measured width and the trial that it used, or else every trial" {
   first = "line 4, maze: asked for 3.00 mm, measured 3.10 mm\n"
   unused = "       trial 1 of 2: feed 0.037, kill 0.06, spread 0.500 grew nothing\n"
   used = "  used trial 2 of 2: feed 0.037, kill 0.06, spread 0.500 grew 2.95 mm maze\n"
-  expect zone(grown_at(3100), 0, false) == first + used
-  expect zone(grown_at(3100), 0, true) == first + unused + used
+  expect zone(grown_at(3100), false) == first + used
+  expect zone(grown_at(3100), true) == first + unused + used
 }
 
 test "a miss is named, with its size" {
-  expect outcome(grown_at(3300), 3000) == "measured 3.30 mm"
-  expect outcome(grown_at(3310), 3000) == "measured 3.31 mm, missed: 0.31 mm too wide"
-  expect outcome(grown_at(1200), 3000) == "measured 1.20 mm, missed: 1.80 mm too narrow"
-  expect outcome(grown_at(none), 3000) == "missed: no ridges are left to measure"
+  expect outcome(grown_at(3300)) == "measured 3.30 mm"
+  expect outcome(grown_at(3310)) == "measured 3.31 mm, missed: 0.31 mm too wide"
+  expect outcome(grown_at(1200)) == "measured 1.20 mm, missed: 1.80 mm too narrow"
+  expect outcome(grown_at(none)) == "missed: no ridges are left to measure"
 }
 
 test "a hidden zone has one line, in its place among the others" {
@@ -35,15 +37,15 @@ test "a hidden zone has one line, in its place among the others" {
   made = Piece { stencil: cut, zones: [grown_at(3100)] }
   lists_trials = each(true, false)
   rest = "spots: asked for 0.80 mm, missed: it's outside the outline, under later zones or too small to show\n"
-  expect entries(made, hidden, 0, lists_trials).map(entry => entry.text)
-    == ["line 2, {rest}", zone(grown_at(3100), 0, lists_trials), "line 7, {rest}"]
+  expect entries(made, hidden, lists_trials).map(entry => entry.text)
+    == ["line 2, {rest}", zone(grown_at(3100), lists_trials), "line 7, {rest}"]
 }
 
 test "the measured width is reported, however far off it is" (
   measured: Microns,
   lists_trials: Bool,
 ) {
-  expect zone(grown_at(measured), 0, lists_trials).contains("measured {length(measured)}")
+  expect zone(grown_at(measured), lists_trials).contains("measured {length(measured)}")
 }
 
 test "the reason for having no width is true of each zone's own pixels" {
@@ -65,7 +67,7 @@ test "the reason for having no width is true of each zone's own pixels" {
   }
 
   for number, grown in made.zones {
-    if grown.measured is not none { continue }
+    if grown.outcome is :measured(_) { continue }
 
     reason = if with_black.has(number) {
       "it's too small to measure"
@@ -73,7 +75,7 @@ test "the reason for having no width is true of each zone's own pixels" {
       "no ridges are left to measure"
     }
 
-    expect outcome(grown, 4000) == "missed: {reason}"
+    expect outcome(grown) == "missed: {reason}"
     reasons.add(reason)
   }
 
@@ -96,7 +98,7 @@ test "a padded zone gives its wish plus twice the amount, and a miss goes by tha
     (some(3000), "measured 3.00 mm, missed: 0.60 mm too narrow"),
     (none, "missed: no ridges are left to measure"),
   ] {
-    expect zone(grown_at(measured), 300, false).lines()[0]
+    expect zone(grown_at(measured, 3600), false).lines()[0]
       == "line 4, maze: asked for 3.00 mm, padded to 3.60 mm, {rest}"
   }
 }
@@ -123,8 +125,9 @@ test "a zone is called solid just if it's all black, and larger than a square of
   side = (4 + 2 * pad) * 5
   is_solid = colors.map(own => not own.has(false) and own.size > side * side)
   for number, grown in made.zones {
-    is_called_solid = outcome(grown, side * 200) == "missed: it's solid ridge, with no grooves"
-    expect is_called_solid == (grown.measured is none and is_solid[number])
+    expect grown.padded_wish == side * 200
+    is_called_solid = outcome(grown) == "missed: it's solid ridge, with no grooves"
+    expect is_called_solid == (grown.outcome is not :measured(_) and is_solid[number])
   }
 
   if speck == 20 {
