@@ -57,6 +57,11 @@ pub fn Place.zone_number(self) -> u32? {
 
 // The cells that the piece grows on, with its edges joined if they are.
 pub fn Sheet.floor(self) -> Floor {
+  claim match @joined {
+    some(joined) => identical(result, Floor.joined(joined.cell_seams, @plan))
+    none => identical(result.plan, @plan) and result.seams is none and result.fringe.is_empty()
+  }
+
   if @joined is some(joined) {
     Floor.joined(joined.cell_seams, @plan)
   } else {
