@@ -11,8 +11,8 @@ pub data Seams { pages: List<List<Crossing>> }
 
 pub data Crossing { exit: Boundary, entry: Boundary }
 
-// One side of a page: a line with no ends, and the page on one side of it. A fan's is a ray, which
-// stops at `start`.
+// A straight line that bounds a page. It has no ends, except that a fan's is a ray, which stops at
+// `start`.
 pub data Boundary { start: Point, along: Point, inward: Point, is_ray: Bool }
 
 // A point as it's seen from a page, which it may be beyond.
