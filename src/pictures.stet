@@ -27,6 +27,12 @@ pub fn save(folder: Path, stencil_ppm: [u8], stencil_svg: [u8], preview_ppm: [u8
   // No picture is put in place until all three have been written.
   claim before io.rename(_, _, _) { io.stage.calls.size == 3 and io.stage never failed }
 
+  // They're written in the order that they're given.
+  claim before io.stage(_, bytes, _, _) {
+    done = io.stage.calls.size
+    bytes == if done == 0 { stencil_ppm } else if done == 1 { stencil_svg } else { preview_ppm }
+  }
+
   // No other file is removed, renamed, written or made.
   claim before io.remove(path, _) { may_change(path, folder) }
   claim before io.rename(from, to, _) { may_change(from, folder) and may_change(to, folder) }

@@ -80,6 +80,12 @@ pub fn make(design: Design, sheet: Sheet, seed: Int) -> Piece {
     outcome: found[number],
   })
 
+  // The trials that the zones name are the ones that were grown.
+  prove identical(
+    zones.map(zone => zone.choice.trials[zone.choice.chosen].chemistry),
+    choices.map(choice => choice.trial().chemistry),
+  )
+
   Piece { stencil: cut, zones }
 }
 
@@ -92,6 +98,11 @@ fn grow_ridges(sheet: Sheet, chemistries: [Chemistry], seed: Int) -> Grid<Bool> 
 }
 
 fn pad(take unpadded: Stencil, amount: Microns, sheet: Sheet) -> Stencil {
+  // Padding only adds to a stencil that was cut for this sheet.
+  claim if stencil.keeps_to_zones(old unpadded.ridges.cells, sheet.places.cells) {
+    stencil.keeps_ridges(result.ridges.cells, old unpadded.ridges.cells)
+  }
+
   if amount < sheet.pixel { return unpadded }
 
   ridges = padding.spread(unpadded.ridges, F64(amount) / F64(sheet.pixel), sheet.joined?.seams)
